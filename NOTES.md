@@ -1,0 +1,20 @@
+# Notes
+
+## Open questions
+- **Does the retry count include the first try?** SPEC.md marks a slave dead "after exactly its
+  retry count of consecutive timeouts", so it does here: with `retries` of 3, the third timeout in a
+  row kills the slave. A count of 0 has no meaning then, and is refused.
+- **What if a slave's period is longer than the probe interval?** It's still probed at the probe
+  interval, so it's asked more often dead than alive. The other choice, to probe at its period, would
+  make an hourly meter take hours to come back.
+
+## Rules that must always hold
+1. **One at a time.** No two polls are ever outstanding on the bus at once, and a report counts only
+   if it's for the one that is.
+2. **Death.** A slave is marked dead after exactly its retry count of consecutive timeouts.
+3. **Recovery.** A dead slave is live again after exactly the configured run of good replies, with
+   no timeout between them.
+4. **Slow probes.** A dead slave is never probed more often than the probe interval.
+5. **Fair turns.** The bus never sits idle while a slave is due, and the slave that has been due
+   longest goes first.
+6. **No heap.** Choosing the next poll and recording an outcome never allocate or free.
