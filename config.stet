@@ -1,0 +1,30 @@
+// What a gateway decides before it starts polling.
+
+pub module
+
+// About 18,000 years. It's half of a Duration's range, so a Time plus an Interval is always exact.
+const longest = (1 << 59) * 1us
+
+// A reading of the gateway's monotonic clock, as the time since it started polling.
+pub type Time = Duration where 0s <= it <= longest
+
+pub type Interval = Duration where 0s < it <= longest
+pub type Count = Int where it >= 1
+
+// How one slave is polled while it's live.
+pub data SlaveConfig {
+  // How often it's polled.
+  period: Interval,
+  // How long the gateway waits for its reply.
+  timeout: Interval,
+  // How many timeouts in a row mark it dead. The first try counts as one of them.
+  retries: Count,
+}
+
+// How every dead slave is treated.
+pub data Probing {
+  // The least time from the end of a dead slave's poll to the start of its next.
+  interval: Interval,
+  // How many good replies in a row make it live again.
+  replies_to_recover: Count,
+}
