@@ -18,3 +18,10 @@
 5. **Fair turns.** The bus never sits idle while a slave is due, and the slave that has been due
    longest goes first.
 6. **No heap.** Choosing the next poll and recording an outcome never allocate or free.
+
+## Other rules
+- A live slave is due at each multiple of its period, counted from time 0. A late poll doesn't move
+  the later ones, and periods that were missed aren't made up.
+- A retry is due as soon as the timeout is reported, behind any slave that was due earlier.
+- The probe interval runs from the end of a dead slave's last poll, including the one that killed
+  it. It also holds between the good replies of a recovery. A probe is never retried.

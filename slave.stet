@@ -1,0 +1,39 @@
+// One slave's place in the schedule.
+
+import ./config { Probing, SlaveConfig, Time }
+import ./health { Monitor, Outcome }
+
+pub type Slave {
+  pub readonly config: SlaveConfig,
+  pub readonly probing: Probing,
+  pub readonly monitor: Monitor,
+  // The earliest time for its next poll.
+  pub readonly due: Duration = 0s,
+  // When its latest poll ended.
+  pub readonly last_ended: ProofOnly<Time> = proof_only(0s),
+}
+  claim @monitor.retries == @config.retries
+  claim @monitor.replies_to_recover == @probing.replies_to_recover
+  // **Slow probes.**
+  claim if @monitor.health is :dead { @due - @last_ended == @probing.interval }
+
+pub fn Slave.new(config: SlaveConfig, probing: Probing) -> Slave {
+  Slave { config, probing, monitor: Monitor.new(config.retries, probing.replies_to_recover) }
+}
+
+// Takes the outcome of a poll, and decides when the next is due.
+pub fn Slave.record(edit self, outcome: Outcome, started: Time, ended: Time) {
+  @monitor.record(outcome)
+  @last_ended = proof_only(ended)
+  @due = match (@monitor.health, outcome) {
+    // This counts from the poll's end, so that a gateway that's slow to send one probe can't bring
+    // it closer to the next on the wire.
+    (:dead, _) => ended + @probing.interval
+
+    // A retry is due at once, which puts it behind the slaves that are already waiting.
+    (:live, :timeout) => ended
+
+    // Keeping to multiples of the period stops late polls from drifting, and skips missed ones.
+    (:live, :reply) => started.round_down(@config.period) + @config.period
+  }
+}
