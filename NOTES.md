@@ -25,3 +25,7 @@
 - A retry is due as soon as the timeout is reported, behind any slave that was due earlier.
 - The probe interval runs from the end of a dead slave's last poll, including the one that killed
   it. It also holds between the good replies of a recovery. A probe is never retried.
+- Every slave starts live and due at time 0. Slaves that are due together go in the order of the list.
+- The gateway judges each poll. A garbled reply is reported as a timeout, and the scheduler takes a
+  report however early or late it comes. Until it comes, the bus stays busy.
+- A time earlier than the last one accepted is refused. So is a bus with no slaves.
