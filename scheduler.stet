@@ -2,8 +2,11 @@
 
 pub module
 
+// A panic would cost the gateway its scheduler.
+must not panic
+
 import ./config { Interval, Probing, SlaveConfig, Time }
-import ./health { Health, Outcome }
+import ./health { Health, Outcome, final_run }
 import ./slave { Slave }
 
 // A request for the gateway to send now.
@@ -67,6 +70,15 @@ pub unique type Scheduler {
 export fn Scheduler.new(slaves: [SlaveConfig], probing: Probing) -> Scheduler {
   require slaves.size > 0, "a bus needs at least one slave"
 
+  claim result.outstanding is none and result.latest == 0s and result.slaves.size == slaves.size
+  claim every index, slave in result.slaves {
+    slave.config == slaves[index]
+      and slave.probing == probing
+      and slave.due == 0s
+      and slave.monitor.health is :live
+      and slave.monitor.history == []
+  }
+
   Scheduler { slaves: slaves.map(config => Slave.new(config, probing)) }
 }
 
@@ -75,6 +87,36 @@ export fn Scheduler.next_poll(edit self, now: Time) -> Next fails Refusal {
   // **No heap.**
   claim never allocates
   claim never frees
+
+  // **One at a time.**
+  claim fails == (old @outstanding is not none or now < old @latest)
+  claim if fails { identical(self, old self) }
+  claim if succeeds {
+    @outstanding == if result is :send(poll) { poll } else { none }
+  }
+
+  claim if succeeds { @latest == now and identical(@slaves, old @slaves) }
+
+  // **Slow probes.**
+  claim if succeeds and result is :send(poll) {
+    spec slave = @slaves[poll.slave]
+    poll.timeout == slave.config.timeout
+      and poll.is_probe == (slave.monitor.health is :dead)
+      and if poll.is_probe { now - slave.last_ended >= slave.probing.interval }
+  }
+
+  // **Fair turns.**
+  claim if succeeds {
+    (result is :send(_)) == @slaves.any(slave => slave.due <= now)
+  }
+
+  claim if succeeds and result is :send(poll) {
+    every other in @slaves { @slaves[poll.slave].due <= other.due }
+  }
+
+  claim if succeeds and result is :wait(next) {
+    next.due == @slaves[next.slave].due and every other in @slaves { next.due <= other.due }
+  }
 
   if @outstanding is some(poll) { fail :bus_busy(poll) }
   if now < @latest { fail :time_went_back }
@@ -87,7 +129,7 @@ export fn Scheduler.next_poll(edit self, now: Time) -> Next fails Refusal {
   is_probe = chosen.monitor.health is :dead
   poll = Poll { slave: index, ticket: @next_ticket, timeout: chosen.config.timeout, is_probe }
   @outstanding = poll
-  @next_ticket = @next_ticket +% 1
+  @next_ticket = @next_ticket +% 1  // No report is 2^64 polls late, so a ticket can be used again.
   :send(poll)
 }
 
@@ -96,6 +138,60 @@ export fn Scheduler.record(edit self, report: Report, now: Time) -> Health? fail
   // **No heap.**
   claim never allocates
   claim never frees
+
+  // **One at a time.**
+  claim succeeds
+    == (old @outstanding is some(poll)
+      and report.slave == poll.slave
+      and report.ticket == poll.ticket
+      and now >= old @latest)
+  claim if fails { identical(self, old self) } else { @outstanding is none and @latest == now }
+
+  // Only the slave that was polled changes.
+  claim @slaves.size == (old @slaves).size
+  claim every index, slave in @slaves {
+    index == report.slave or identical(slave, (old @slaves)[index])
+  }
+
+  spec before = (old @slaves)[report.slave]
+
+  claim if succeeds {
+    spec after = @slaves[report.slave]
+    after.config == before.config
+      and after.probing == before.probing
+      and after.last_ended == now
+      and after.monitor.history == before.monitor.history + [report.outcome]
+  }
+
+  // **Death.**
+  claim if succeeds and before.monitor.health is :live {
+    spec after = @slaves[report.slave].monitor
+    spec dies = final_run(after.history, :timeout) == before.config.retries
+    if dies {
+      after.health is :dead and result == :dead
+    } else {
+      after.health is :live and result is none
+    }
+  }
+
+  // **Recovery.**
+  claim if succeeds and before.monitor.health is :dead {
+    spec after = @slaves[report.slave].monitor
+    spec recovers = final_run(after.history, :reply) == before.probing.replies_to_recover
+    if recovers {
+      after.health is :live and result == :live
+    } else {
+      after.health is :dead and result is none
+    }
+  }
+
+  // **Fair turns.** The slave doesn't go ahead of one that was waiting when its poll started, and
+  // if it's live, it isn't put off for more than a period.
+  claim if succeeds {
+    spec after = @slaves[report.slave]
+    after.due >= old @latest
+      and (after.monitor.health is :dead or after.due - now <= before.config.period)
+  }
 
   poll = @outstanding else fail :nothing_outstanding
   if report.slave != poll.slave or report.ticket != poll.ticket { fail :wrong_poll(poll) }
