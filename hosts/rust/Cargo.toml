@@ -1,0 +1,7 @@
+[package]
+name = "gateway"
+version = "0.1.0"
+edition = "2021"
+
+[dependencies]
+stet_fieldbus = { path = "../../dist/rust" }
