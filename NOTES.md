@@ -29,3 +29,5 @@
 - The gateway judges each poll. A garbled reply is reported as a timeout, and the scheduler takes a
   report however early or late it comes. Until it comes, the bus stays busy.
 - A time earlier than the last one accepted is refused. So is a bus with no slaves.
+- `run` has a scheduler of its own, so each call starts with every slave live, at time 0. It ends at
+  the first answer that isn't a report on the poll that was sent.
