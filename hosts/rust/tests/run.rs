@@ -1,0 +1,121 @@
+use gateway::{PROBING, SLAVES};
+use std::{
+    cell::RefCell,
+    future::Future,
+    task::{Context, Waker},
+    thread::sleep,
+    time::{Duration, Instant},
+};
+use stet_fieldbus::stet::{block_on, BoxError, Error};
+use stet_fieldbus::{run, Bus, BusExchange, Halt, Health, Outcome, Poll, Report, SlaveConfig};
+
+type Answer = Result<BusExchange, BoxError>;
+
+/// Answers each poll with a function, and keeps the time that it was sent.
+struct ScriptedBus {
+    answer: fn(Poll) -> Answer,
+    sent: RefCell<Vec<Instant>>,
+}
+
+impl Bus for ScriptedBus {
+    async fn exchange(&self, poll: Poll) -> Answer {
+        self.sent.borrow_mut().push(Instant::now());
+        (self.answer)(poll)
+    }
+
+    fn health_changed(&self, _slave: usize, _health: Health) -> Result<(), BoxError> {
+        Ok(())
+    }
+}
+
+fn run_with(
+    slaves: &[SlaveConfig],
+    answer: fn(Poll) -> Answer,
+) -> (Result<(), Error<Halt>>, Vec<Instant>) {
+    let bus = ScriptedBus {
+        answer,
+        sent: RefCell::default(),
+    };
+    let result = block_on(run(slaves, &PROBING, &bus));
+    (result, bus.sent.into_inner())
+}
+
+fn timeout(slave: usize, ticket: u64) -> Answer {
+    Ok(BusExchange::Reported(Report {
+        slave,
+        ticket,
+        outcome: Outcome::Timeout,
+    }))
+}
+
+#[test]
+fn probes_are_an_interval_apart_on_the_real_clock() {
+    let (result, sent) = run_with(
+        &[SlaveConfig {
+            retries: 1,
+            ..SLAVES[0]
+        }],
+        |poll| match poll.ticket {
+            0..3 => timeout(poll.slave, poll.ticket),
+            _ => Ok(BusExchange::Stop),
+        },
+    );
+    result.unwrap();
+    let interval = Duration::try_from(PROBING.interval).unwrap();
+    assert_eq!(sent.len(), 4);
+    assert!(sent.windows(2).all(|pair| pair[1] - pair[0] >= interval));
+}
+
+#[test]
+fn a_report_on_another_poll_ends_the_loop() {
+    let wrong_slave = |poll: Poll| timeout(poll.slave + 1, poll.ticket);
+    let wrong_ticket = |poll: Poll| timeout(poll.slave, poll.ticket + 1);
+    for answer in [wrong_slave, wrong_ticket] {
+        let (result, sent) = run_with(&SLAVES, answer);
+        assert!(
+            matches!(
+                result,
+                Err(Error::Failed(Halt::BadReport(Poll {
+                    slave: 0,
+                    ticket: 0,
+                    ..
+                })))
+            ),
+            "{result:?}"
+        );
+        assert_eq!(sent.len(), 1);
+    }
+}
+
+#[test]
+fn an_error_from_the_serial_port_comes_back_to_the_gateway() {
+    let (result, sent) = run_with(&SLAVES, |_| Err("the port is gone".into()));
+    let Err(Error::Call(error)) = result else {
+        panic!("{result:?}")
+    };
+    assert_eq!(error.cause.unwrap().to_string(), "the port is gone");
+    assert_eq!(sent.len(), 1);
+}
+
+#[test]
+fn dropping_the_future_ends_the_loop_while_it_sleeps() {
+    let slaves = [SlaveConfig {
+        retries: 1,
+        ..SLAVES[0]
+    }];
+    let bus = ScriptedBus {
+        answer: |poll| timeout(poll.slave, poll.ticket),
+        sent: RefCell::default(),
+    };
+    let mut running = Box::pin(run(&slaves, &PROBING, &bus));
+    while bus.sent.borrow().is_empty() {
+        assert!(running
+            .as_mut()
+            .poll(&mut Context::from_waker(Waker::noop()))
+            .is_pending());
+    }
+
+    drop(running);
+    sleep(2 * Duration::try_from(PROBING.interval).unwrap());
+    assert_eq!(bus.sent.borrow().len(), 1);
+}
