@@ -1,8 +1,15 @@
 #!/bin/sh
-# Builds the library for Rust, and runs the Rust tests and the demos.
+# Builds both crates, and runs the Rust tests and the demos.
 set -eu
 
-stet build --lib rust fieldbus.stet -o dist/rust
+stet release --lib rust fieldbus.stet -o dist/fieldbus
+stet release --lib rust fieldbus_loop.stet -o dist/fieldbus_loop
+
+# Only a lent call is sure to stay off the heap on its way through the binding.
+for call in next_poll record; do
+  grep -q "lending of Scheduler.$call" dist/fieldbus/stet_interface.txt
+done
+
 cd hosts/rust
 cargo test --offline --quiet
 

@@ -3,7 +3,7 @@
 
 import ../config { Probing, SlaveConfig }
 import ../health { Health, Outcome }
-import ../scheduler { Report, Scheduler, Upcoming }
+import ../fieldbus { Report, Scheduler, Upcoming }
 
 // Times are a few milliseconds, so that ties and overloads are common.
 type Small = Int where 1 <= it <= 4

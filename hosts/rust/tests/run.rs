@@ -1,4 +1,3 @@
-use gateway::{PROBING, SLAVES};
 use std::{
     cell::RefCell,
     future::Future,
@@ -6,8 +5,21 @@ use std::{
     thread::sleep,
     time::{Duration, Instant},
 };
-use stet_fieldbus::stet::{block_on, BoxError, Error};
-use stet_fieldbus::{run, Bus, BusExchange, Halt, Health, Outcome, Poll, Report, SlaveConfig};
+use stet_fieldbus_loop::stet::{block_on, BoxError, Error, Micros};
+use stet_fieldbus_loop::{
+    run, Bus, BusExchange, Halt, Health, Outcome, Poll, Probing, Report, SlaveConfig,
+};
+
+const SLAVES: [SlaveConfig; 3] = [SlaveConfig {
+    period: Micros::from_millis(50),
+    timeout: Micros::from_millis(10),
+    retries: 3,
+}; 3];
+
+const PROBING: Probing = Probing {
+    interval: Micros::from_millis(300),
+    replies_to_recover: 2,
+};
 
 type Answer = Result<BusExchange, BoxError>;
 

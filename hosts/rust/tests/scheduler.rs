@@ -1,8 +1,18 @@
-use gateway::{PROBING, SLAVES};
 use std::alloc::{GlobalAlloc, Layout, System};
 use std::{cell::Cell, sync::Mutex, thread};
 use stet_fieldbus::stet::{Error, ErrorKind, Micros};
 use stet_fieldbus::{Next, Outcome, Poll, Probing, Refusal, Report, Scheduler, SlaveConfig};
+
+const SLAVES: [SlaveConfig; 3] = [SlaveConfig {
+    period: Micros::from_millis(50),
+    timeout: Micros::from_millis(10),
+    retries: 3,
+}; 3];
+
+const PROBING: Probing = Probing {
+    interval: Micros::from_millis(300),
+    replies_to_recover: 2,
+};
 
 thread_local! { static HEAP_CALLS: Cell<usize> = const { Cell::new(0) }; }
 

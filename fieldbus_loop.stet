@@ -1,0 +1,103 @@
+// The whole polling loop in one call, for simple gateways.
+//
+// This is built as a crate of its own, so fieldbus.stet mustn't import it. In a crate that has an
+// async function, the Rust binding may allocate on any call, even one that's proved not to.
+
+pub module
+
+must only panic explicitly
+
+import ./config { Probing, SlaveConfig, Time }
+import ./health { Health }
+import ./fieldbus { Poll, Report, Scheduler }
+
+// The gateway's side of `run`.
+pub port Bus {
+  // Sends the poll, waits up to its timeout for the reply, and reports how it ended. To end the
+  // loop, return `stop` instead.
+  //
+  // The gateway has to keep to the timeout itself, since only it knows when the line is quiet
+  // again.
+  exchange(poll: Poll) within forever -> reported(Report) | stop
+    guarded claim if result is :reported(report) {
+      report.slave == poll.slave and report.ticket == poll.ticket
+    }
+
+  // Says that a slave has just died or come back.
+  health_changed(slave: Size, health: Health)
+}
+
+claim never uses Bus.exchange except [run]
+
+// Why `run` ended without being asked to stop.
+pub type Halt =
+  // The bus didn't answer this poll with a report on it, so it may still be on the wire.
+  | bad_report(Poll)
+  // The call was canceled, or ran out of time.
+  | interrupted
+
+Halt is Shown {
+  fn text(self) -> Text {
+    match self {
+      :bad_report(poll) => "the bus's answer wasn't for poll {poll.ticket} of slave {poll.slave}"
+      :interrupted => "polling was interrupted"
+    }
+  }
+}
+
+// Polls the slaves until the bus says to stop, sleeping until each poll is due.
+export fn run(slaves: [SlaveConfig], probing: Probing) waits fails Halt uses Bus, Clock, Timer {
+  require slaves.size > 0, "a bus needs at least one slave"
+
+  // **One at a time.** No poll is sent until every earlier one has had its own report.
+  claim before Bus.exchange(_) {
+    every Bus.exchange(earlier) returned answer {
+      answer is :reported(report)
+        and report.slave == earlier.slave
+        and report.ticket == earlier.ticket
+    }
+  }
+
+  // The bus gets the polls that the scheduler chose, and the scheduler gets the bus's reports.
+  claim before Bus.exchange(poll) {
+    last Scheduler.next_poll returned :send(chosen) and chosen == poll
+  }
+
+  claim before Scheduler.record(_, report, _) {
+    last Bus.exchange returned :reported(given) and given == report
+  }
+
+  claim if succeeds { last Bus.exchange returned :stop }
+
+  var scheduler = Scheduler(slaves, probing)
+  start = Clock.monotonic()
+  loop {
+    now = time_since(start)
+    next = scheduler.next_poll(now) catch refusal { panic("a poll was refused: {refusal}") }
+    match next {
+      :wait(upcoming) => if Timer.sleep(upcoming.due - now) is not :woke { fail :interrupted }
+      :send(poll) => {
+        report = exchange(poll) else return
+        change = scheduler.record(report, time_since(start)) catch refusal {
+          panic("a report was refused: {refusal}")
+        }
+
+        if change is some(health) { Bus.health_changed(poll.slave, health) }
+      }
+    }
+  }
+}
+
+// Returns none if the bus says to stop.
+fn exchange(poll: Poll) -> Report? fails Halt {
+  match Bus.exchange(poll) {
+    :reported(report) => report
+    :stop => none
+    :malformed => fail :bad_report(poll)
+    :timed_out | :canceled => fail :interrupted
+  }
+}
+
+fn time_since(start: MonotonicTime) -> Time {
+  Time.of(Clock.monotonic() - start) else panic("the monotonic clock went back")
+}

@@ -1,0 +1,71 @@
+import sim
+import ./health { Outcome }
+
+const probing = Probing { interval: 1s, replies_to_recover: 2 }
+const meter = SlaveConfig { period: 100ms, timeout: 10ms, retries: 2 }
+const valve = SlaveConfig { period: 250ms, timeout: 20ms, retries: 1 }
+
+// Ends each poll with the script's next outcome, and stops when there are no more. A reply takes 2
+// ms.
+type FakeBus {
+  script: List<Outcome>,
+  start: MonotonicTime,
+  // The slave and the time in milliseconds of each poll.
+  sent: List<(Int, Int)> = [],
+}
+
+fn FakeBus.new(script: [Outcome]) -> FakeBus { FakeBus { script, start: Clock.monotonic() } }
+
+FakeBus is Bus {
+  fn exchange(edit self, poll: Poll) -> Bus.exchange {
+    outcome = @script.get(@sent.size) else return :stop
+    @sent.push((poll.slave, (Clock.monotonic() - @start).ms()))
+    _ = Timer.sleep(if outcome is :reply { 2ms } else { poll.timeout })
+    :reported(Report { slave: poll.slave, ticket: poll.ticket, outcome })
+  }
+
+  fn health_changed(self, _slave: Size, _health: Health) {}
+}
+
+test "the loop sleeps until each poll is due" with Bus = FakeBus(List.filled(7, :reply)) {
+  sim.set_max_delay(0ms)
+  run([meter, valve], probing)
+  expect Bus.sent == [(0, 0), (1, 2), (0, 100), (0, 200), (1, 250), (0, 300), (0, 400)]
+  expect Timer.sleep.calls.size == 7 + 6  // The fake's replies, and the gaps between polls.
+}
+
+test "the loop retries, probes and says when a slave dies or recovers"
+    with Bus = FakeBus([:timeout, :timeout, :reply, :timeout, :reply, :reply, :reply]) {
+  sim.set_max_delay(0ms)
+  run([meter], probing)
+  expect Bus.sent.map(poll => poll.1) == [0, 10, 1020, 2022, 3032, 4034, 4100]
+  expect Bus.health_changed.calls.map(call => (call.args.slave, call.args.health))
+    == [(0, :dead), (0, :live)]
+}
+
+test "a poll without a proper report is the last" with Bus = FakeBus([:reply, :reply]) {
+  Bus.exchange.answer_next(:malformed)
+  expect run([meter, valve], probing) fails :bad_report(Poll { slave: 0, ticket: 0, .. })
+  expect Bus.exchange.calls.size == 1
+}
+
+test "an interrupted poll is the last" with Bus = FakeBus([:reply, :reply]) {
+  Bus.exchange.answer_next(each(:canceled, :timed_out))
+  expect run([meter, valve], probing) fails :interrupted
+  expect Bus.exchange.calls.size == 1
+}
+
+test "an interrupted sleep ends the loop" with Bus = FakeBus([:reply, :reply]) {
+  Bus.exchange.answer_next(:reported(Report { slave: 0, ticket: 0, outcome: :reply }))
+  Timer.sleep.answer_next(each(:canceled, :timed_out))
+  expect run([meter], probing) fails :interrupted
+  expect Bus.exchange.calls.size == 1
+}
+
+test "probes stay apart on the wire when calls are delayed or lost"
+    with Bus = FakeBus(List.filled(6, :timeout)) {
+  simulate(() => run([valve], probing) catch _ {})
+  for index in 1..Bus.sent.size {
+    expect Bus.sent[index].1 - Bus.sent[index - 1].1 >= probing.interval.ms()
+  }
+}

@@ -1,209 +1,0 @@
-// Chooses each poll and takes its outcome. The gateway keeps the clock and the bus.
-
-pub module
-
-// A panic would cost the gateway its scheduler.
-must not panic
-
-import ./config { Interval, Probing, SlaveConfig, Time }
-import ./health { Health, Outcome, final_run }
-import ./slave { Slave }
-
-// A request for the gateway to send now.
-pub data Poll {
-  // The slave's position in the list that the scheduler was given.
-  slave: Size,
-  // Tells this poll from the slave's earlier ones.
-  ticket: u64,
-  // How long to wait for the reply.
-  timeout: Interval,
-  // Whether the slave is dead.
-  is_probe: Bool,
-}
-
-// How a poll ended. Its slave and ticket are those of the Poll.
-pub data Report { slave: Size, ticket: u64, outcome: Outcome }
-
-// The poll that will come next, and when.
-pub data Upcoming { slave: Size, due: Duration }
-
-pub type Next =
-  // Send this poll now, and then report how it ended.
-  | send(Poll)
-  // Nothing is due yet, so ask again when this is.
-  | wait(Upcoming)
-
-// A mistake by the gateway. The call that it refuses changes nothing.
-pub type Refusal =
-  // This poll is outstanding, and has to be reported first.
-  | bus_busy(Poll)
-  // The report isn't for this poll, which is the outstanding one.
-  | wrong_poll(Poll)
-  // There's no poll to report on.
-  | nothing_outstanding
-  // The time is earlier than one that the scheduler has already accepted.
-  | time_went_back
-
-Refusal is Shown {
-  fn text(self) -> Text {
-    match self {
-      :bus_busy(poll) => "poll {poll.ticket} of slave {poll.slave} hasn't been reported yet"
-      :wrong_poll(poll) => "expected a report on poll {poll.ticket} of slave {poll.slave}"
-      :nothing_outstanding => "no poll is outstanding"
-      :time_went_back => "the time is earlier than in a previous call"
-    }
-  }
-}
-
-// The schedule of one bus. It's unique, since a copy could start a second poll.
-pub unique type Scheduler {
-  slaves: List<Slave>,
-  outstanding: Poll? = none,
-  next_ticket: u64 = 0,
-  // The time of the latest call that was accepted. While a poll is outstanding, that's its start.
-  latest: Time = 0s,
-}
-  claim @slaves.size > 0
-  claim if @outstanding is some(poll) { poll.slave < @slaves.size }
-
-// Sets up all of the tables. Every slave starts live, and is due at time 0.
-export fn Scheduler.new(slaves: [SlaveConfig], probing: Probing) -> Scheduler {
-  require slaves.size > 0, "a bus needs at least one slave"
-
-  claim result.outstanding is none and result.latest == 0s and result.slaves.size == slaves.size
-  claim every index, slave in result.slaves {
-    slave.config == slaves[index]
-      and slave.probing == probing
-      and slave.due == 0s
-      and slave.monitor.health is :live
-      and slave.monitor.history == []
-  }
-
-  Scheduler { slaves: slaves.map(config => Slave.new(config, probing)) }
-}
-
-// Starts a poll of the slave that has been due longest, or else says when one will be due.
-export fn Scheduler.next_poll(edit self, now: Time) -> Next fails Refusal {
-  // **No heap.**
-  claim never allocates
-  claim never frees
-
-  // **One at a time.**
-  claim fails == (old @outstanding is not none or now < old @latest)
-  claim if fails { identical(self, old self) }
-  claim if succeeds {
-    @outstanding == if result is :send(poll) { poll } else { none }
-  }
-
-  claim if succeeds { @latest == now and identical(@slaves, old @slaves) }
-
-  // **Slow probes.**
-  claim if succeeds and result is :send(poll) {
-    spec slave = @slaves[poll.slave]
-    poll.timeout == slave.config.timeout
-      and poll.is_probe == (slave.monitor.health is :dead)
-      and if poll.is_probe { now - slave.last_ended >= slave.probing.interval }
-  }
-
-  // **Fair turns.**
-  claim if succeeds {
-    (result is :send(_)) == @slaves.any(slave => slave.due <= now)
-  }
-
-  claim if succeeds and result is :send(poll) {
-    every other in @slaves { @slaves[poll.slave].due <= other.due }
-  }
-
-  claim if succeeds and result is :wait(next) {
-    next.due == @slaves[next.slave].due and every other in @slaves { next.due <= other.due }
-  }
-
-  if @outstanding is some(poll) { fail :bus_busy(poll) }
-  if now < @latest { fail :time_went_back }
-  @latest = now
-
-  index = @slaves.find_min_by(slave => slave.due) else never
-  chosen = @slaves[index]
-  if now < chosen.due { return :wait(Upcoming { slave: index, due: chosen.due }) }
-
-  is_probe = chosen.monitor.health is :dead
-  poll = Poll { slave: index, ticket: @next_ticket, timeout: chosen.config.timeout, is_probe }
-  @outstanding = poll
-  @next_ticket = @next_ticket +% 1  // No report is 2^64 polls late, so a ticket can be used again.
-  :send(poll)
-}
-
-// Ends the outstanding poll. If that kills the slave or brings it back, returns its new health.
-export fn Scheduler.record(edit self, report: Report, now: Time) -> Health? fails Refusal {
-  // **No heap.**
-  claim never allocates
-  claim never frees
-
-  // **One at a time.**
-  claim succeeds
-    == (old @outstanding is some(poll)
-      and report.slave == poll.slave
-      and report.ticket == poll.ticket
-      and now >= old @latest)
-  claim if fails { identical(self, old self) } else { @outstanding is none and @latest == now }
-
-  // Only the slave that was polled changes.
-  claim @slaves.size == (old @slaves).size
-  claim every index, slave in @slaves {
-    index == report.slave or identical(slave, (old @slaves)[index])
-  }
-
-  spec before = (old @slaves)[report.slave]
-
-  claim if succeeds {
-    spec after = @slaves[report.slave]
-    after.config == before.config
-      and after.probing == before.probing
-      and after.last_ended == now
-      and after.monitor.history == before.monitor.history + [report.outcome]
-  }
-
-  // **Death.**
-  claim if succeeds and before.monitor.health is :live {
-    spec after = @slaves[report.slave].monitor
-    spec dies = final_run(after.history, :timeout) == before.config.retries
-    if dies {
-      after.health is :dead and result == :dead
-    } else {
-      after.health is :live and result is none
-    }
-  }
-
-  // **Recovery.**
-  claim if succeeds and before.monitor.health is :dead {
-    spec after = @slaves[report.slave].monitor
-    spec recovers = final_run(after.history, :reply) == before.probing.replies_to_recover
-    if recovers {
-      after.health is :live and result == :live
-    } else {
-      after.health is :dead and result is none
-    }
-  }
-
-  // **Fair turns.** The slave doesn't go ahead of one that was waiting when its poll started, and
-  // if it's live, it isn't put off for more than a period.
-  claim if succeeds {
-    spec after = @slaves[report.slave]
-    after.due >= old @latest
-      and (after.monitor.health is :dead or after.due - now <= before.config.period)
-  }
-
-  poll = @outstanding else fail :nothing_outstanding
-  if report.slave != poll.slave or report.ticket != poll.ticket { fail :wrong_poll(poll) }
-  if now < @latest { fail :time_went_back }
-
-  edit polled = @slaves[poll.slave]
-  health_before = polled.monitor.health
-  polled.record(report.outcome, started: @latest, ended: now)
-  @outstanding = none
-  @latest = now
-  if polled.monitor.health == health_before { none } else { polled.monitor.health }
-}
-
-// Returns a slave's health, or none if there's no such slave.
-export fn Scheduler.health(self, slave: Int) -> Health? { @slaves.get(slave)?.monitor.health }
