@@ -185,12 +185,16 @@ export fn Scheduler.record(edit self, report: Report, now: Time) -> Health? fail
     }
   }
 
-  // **Fair turns.** The slave doesn't go ahead of one that was waiting when its poll started, and
-  // if it's live, it isn't put off for more than a period.
+  // **Fair turns.** The slave goes behind all that were due before its poll started. If it's live,
+  // it isn't put off for more than a period, and after a reply it rests until a later period.
   claim if succeeds {
     spec after = @slaves[report.slave]
     after.due >= old @latest
       and (after.monitor.health is :dead or after.due - now <= before.config.period)
+  }
+
+  claim if succeeds and report.outcome is :reply and @slaves[report.slave].monitor.health is :live {
+    @slaves[report.slave].due / before.config.period > old @latest / before.config.period
   }
 
   poll = @outstanding else fail :nothing_outstanding
@@ -206,4 +210,12 @@ export fn Scheduler.record(edit self, report: Report, now: Time) -> Health? fail
 }
 
 // Returns a slave's health, or none if there's no such slave.
-export fn Scheduler.health(self, slave: Int) -> Health? { @slaves.get(slave)?.monitor.health }
+export fn Scheduler.health(self, slave: Int) -> Health? {
+  claim if 0 <= slave < @slaves.size {
+    result == @slaves[slave].monitor.health
+  } else {
+    result is none
+  }
+
+  @slaves.get(slave)?.monitor.health
+}
