@@ -82,6 +82,13 @@ export fn Scheduler.new(slaves: [SlaveConfig], probing: Probing) -> Scheduler {
   Scheduler { slaves: slaves.map(config => Slave.new(config, probing)) }
 }
 
+// Whether no slave is due before this one, and none that's due with it is earlier in the list.
+spec fn is_first_in_line(slaves: [Slave], first: Int) -> Bool {
+  0 <= first < slaves.size and every index, other in slaves {
+    if index < first { slaves[first].due < other.due } else { slaves[first].due <= other.due }
+  }
+}
+
 // Starts a poll of the slave that has been due longest, or else says when one will be due.
 export fn Scheduler.next_poll(edit self, now: Time) -> Next fails Refusal {
   // **No heap.**
@@ -110,12 +117,9 @@ export fn Scheduler.next_poll(edit self, now: Time) -> Next fails Refusal {
     (result is :send(_)) == @slaves.any(slave => slave.due <= now)
   }
 
-  claim if succeeds and result is :send(poll) {
-    every other in @slaves { @slaves[poll.slave].due <= other.due }
-  }
-
+  claim if succeeds and result is :send(poll) { is_first_in_line(@slaves, poll.slave) }
   claim if succeeds and result is :wait(next) {
-    next.due == @slaves[next.slave].due and every other in @slaves { next.due <= other.due }
+    is_first_in_line(@slaves, next.slave) and next.due == @slaves[next.slave].due
   }
 
   if @outstanding is some(poll) { fail :bus_busy(poll) }
@@ -195,6 +199,20 @@ export fn Scheduler.record(edit self, report: Report, now: Time) -> Health? fail
 
   claim if succeeds and report.outcome is :reply and @slaves[report.slave].monitor.health is :live {
     @slaves[report.slave].due / before.config.period > old @latest / before.config.period
+  }
+
+  // **When it's next due.** After a reply, that's the first multiple of its period that's later
+  // than the poll's start.
+  claim if succeeds {
+    spec after = @slaves[report.slave]
+    spec period = before.config.period
+    if after.monitor.health is :dead {
+      after.due - now == before.probing.interval
+    } else if report.outcome is :timeout {
+      after.due == now
+    } else {
+      after.due % period == 0s and after.due - period <= old @latest < after.due
+    }
   }
 
   poll = @outstanding else fail :nothing_outstanding
