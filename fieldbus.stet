@@ -60,17 +60,23 @@ pub unique type Scheduler {
   slaves: List<Slave>,
   outstanding: Poll? = none,
   next_ticket: u64 = 0,
+  // The ticket of every poll so far.
+  tickets: ProofOnly<List<u64>> = proof_only([]),
   // The time of the latest call that was accepted. While a poll is outstanding, that's its start.
   latest: Time = 0s,
 }
   claim @slaves.size > 0
   claim if @outstanding is some(poll) { poll.slave < @slaves.size }
+  claim if @tickets.size < 1 << 64 {
+    @next_ticket == @tickets.size and every ticket in @tickets { ticket < @next_ticket }
+  }
 
 // Sets up all of the tables. Every slave starts live, and is due at time 0.
 export fn Scheduler.new(slaves: [SlaveConfig], probing: Probing) -> Scheduler {
   require slaves.size > 0, "a bus needs at least one slave"
 
   claim result.outstanding is none and result.latest == 0s and result.slaves.size == slaves.size
+  claim result.tickets == []
   claim every index, slave in result.slaves {
     slave.config == slaves[index]
       and slave.probing == probing
@@ -104,6 +110,14 @@ export fn Scheduler.next_poll(edit self, now: Time) -> Next fails Refusal {
 
   claim if succeeds { @latest == now and identical(@slaves, old @slaves) }
 
+  // Each of the first 2^64 polls gets a new ticket, so a late report can't pass for a later poll's.
+  claim if succeeds and result is :send(poll) {
+    @tickets == old @tickets + [poll.ticket]
+      and if (old @tickets).size < 1 << 64 { not (old @tickets).has(poll.ticket) }
+  } else {
+    @tickets == old @tickets
+  }
+
   // **Slow probes.**
   claim if succeeds and result is :send(poll) {
     spec slave = @slaves[poll.slave]
@@ -134,6 +148,7 @@ export fn Scheduler.next_poll(edit self, now: Time) -> Next fails Refusal {
   poll = Poll { slave: index, ticket: @next_ticket, timeout: chosen.config.timeout, is_probe }
   @outstanding = poll
   @next_ticket = @next_ticket +% 1  // No report is 2^64 polls late, so a ticket can be used again.
+  @tickets = proof_only(@tickets + [poll.ticket])
   :send(poll)
 }
 
@@ -152,6 +167,7 @@ export fn Scheduler.record(edit self, report: Report, now: Time) -> Health? fail
   claim if fails { identical(self, old self) } else { @outstanding is none and @latest == now }
 
   // Only the slave that was polled changes.
+  claim @tickets == old @tickets
   claim @slaves.size == (old @slaves).size
   claim every index, slave in @slaves {
     index == report.slave or identical(slave, (old @slaves)[index])
