@@ -102,7 +102,11 @@ export fn Scheduler.next_poll(edit self, now: Time) -> Next fails Refusal {
   claim never frees
 
   // **One at a time.**
-  claim fails == (old @outstanding is not none or now < old @latest)
+  claim match old @outstanding {
+    some(poll) => fails :bus_busy(held) and held == poll
+    none => if now < old @latest { fails :time_went_back } else { succeeds }
+  }
+
   claim if fails { identical(self, old self) }
   claim if succeeds {
     @outstanding == if result is :send(poll) { poll } else { none }
@@ -159,11 +163,14 @@ export fn Scheduler.record(edit self, report: Report, now: Time) -> Health? fail
   claim never frees
 
   // **One at a time.**
-  claim succeeds
-    == (old @outstanding is some(poll)
-      and report.slave == poll.slave
-      and report.ticket == poll.ticket
-      and now >= old @latest)
+  claim match old @outstanding {
+    none => fails :nothing_outstanding
+    some(poll) if report.slave != poll.slave or report.ticket != poll.ticket => {
+      fails :wrong_poll(expected) and expected == poll
+    }
+    some(_) => if now < old @latest { fails :time_went_back } else { succeeds }
+  }
+
   claim if fails { identical(self, old self) } else { @outstanding is none and @latest == now }
 
   // Only the slave that was polled changes.
