@@ -1,5 +1,6 @@
-use std::alloc::{GlobalAlloc, Layout, System};
-use std::{cell::Cell, sync::Mutex, thread};
+mod heap;
+
+use std::{fmt::Debug, sync::Mutex, thread};
 use stet_fieldbus::stet::{Error, ErrorKind, Micros};
 use stet_fieldbus::{Next, Outcome, Poll, Probing, Refusal, Report, Scheduler, SlaveConfig};
 
@@ -14,25 +15,25 @@ const PROBING: Probing = Probing {
     replies_to_recover: 2,
 };
 
-thread_local! { static HEAP_CALLS: Cell<usize> = const { Cell::new(0) }; }
+/// The last time and the last slave number that the binding lets through.
+const END_OF_TIME: Micros = Micros(1 << 59);
+const LAST_SLAVE: usize = 1 << 56;
 
-/// Counts each thread's allocations and frees.
-struct Counting;
-
-unsafe impl GlobalAlloc for Counting {
-    unsafe fn alloc(&self, layout: Layout) -> *mut u8 {
-        HEAP_CALLS.set(HEAP_CALLS.get() + 1);
-        System.alloc(layout)
-    }
-
-    unsafe fn dealloc(&self, pointer: *mut u8, layout: Layout) {
-        HEAP_CALLS.set(HEAP_CALLS.get() + 1);
-        System.dealloc(pointer, layout)
+/// Returns the reason that a call was refused, which mustn't have used the heap.
+#[track_caller]
+fn refusal<T: Debug>(call: impl FnOnce() -> Result<T, Error<Refusal>>) -> Refusal {
+    match heap::watch(call) {
+        (Err(Error::Failed(refusal)), false) => refusal,
+        (answer, used_heap) => panic!("{answer:?}, used the heap: {used_heap}"),
     }
 }
 
-#[global_allocator]
-static ALLOCATOR: Counting = Counting;
+fn start(scheduler: &mut Scheduler, now: Micros) -> Poll {
+    match scheduler.next_poll(now) {
+        Ok(Next::Send(poll)) => poll,
+        other => panic!("{other:?}"),
+    }
+}
 
 fn report(poll: &Poll, outcome: Outcome) -> Report {
     Report {
@@ -136,8 +137,7 @@ fn of_several_threads_only_one_gets_the_bus() {
 #[test]
 fn a_new_bus_thread_never_uses_the_heap_even_when_refused() {
     let mut scheduler = Scheduler::new(&SLAVES, &PROBING).unwrap();
-    let bus_thread = thread::spawn(move || {
-        let heap_calls_before = HEAP_CALLS.get();
+    let mut poll_for_a_while = move || {
         let mut changes = 0;
         for ms in 0..10_000 {
             let now = Micros::from_millis(ms);
@@ -157,9 +157,49 @@ fn a_new_bus_thread_never_uses_the_heap_even_when_refused() {
             changes += scheduler.record(&report, now).unwrap().iter().count();
             assert!(scheduler.record(&report, now).is_err());
         }
-        (changes, HEAP_CALLS.get() - heap_calls_before)
-    });
+        changes
+    };
+    let bus_thread = thread::spawn(move || heap::watch(&mut poll_for_a_while));
 
     // Each slave died and came back.
-    assert_eq!(bus_thread.join().unwrap(), (2 * SLAVES.len(), 0));
+    assert_eq!(bus_thread.join().unwrap(), (2 * SLAVES.len(), false));
+}
+
+/// Otherwise the tests of the heap would pass just by not seeing it.
+#[test]
+#[cfg(all(target_os = "linux", target_env = "gnu"))]
+fn the_watch_sees_the_schedulers_tables_come_and_go() {
+    let (scheduler, allocated) = heap::watch(|| Scheduler::new(&SLAVES, &PROBING).unwrap());
+    let ((), freed) = heap::watch(|| drop(scheduler));
+    assert_eq!((allocated, freed), (true, true));
+}
+
+#[test]
+fn no_refusal_uses_the_heap() {
+    let mut scheduler = Scheduler::new(&SLAVES, &PROBING).unwrap();
+    let now = Micros::from_millis(10);
+    let poll = start(&mut scheduler, now);
+    let reply = report(&poll, Outcome::Reply);
+
+    for time in [now, END_OF_TIME] {
+        let refused = refusal(|| scheduler.next_poll(time));
+        assert_eq!(refused, Refusal::BusBusy(poll));
+    }
+    for (slave, ticket) in [(1, 0), (SLAVES.len(), 0), (LAST_SLAVE, 0), (0, u64::MAX)] {
+        let wrong = Report {
+            slave,
+            ticket,
+            ..reply
+        };
+        let refused = refusal(|| scheduler.record(&wrong, now));
+        assert_eq!(refused, Refusal::WrongPoll(poll));
+    }
+    let refused = refusal(|| scheduler.record(&reply, Micros(0)));
+    assert_eq!(refused, Refusal::TimeWentBack);
+
+    scheduler.record(&reply, now).unwrap();
+    let refused = refusal(|| scheduler.record(&reply, now));
+    assert_eq!(refused, Refusal::NothingOutstanding);
+    let refused = refusal(|| scheduler.next_poll(Micros(0)));
+    assert_eq!(refused, Refusal::TimeWentBack);
 }
