@@ -1,6 +1,11 @@
 # Notes
 
 ## Open questions
+- **Does "no heap" cover an argument that's too big for its type?** The Rust binding rejects a time
+  over 2^59 µs (18,000 years) or under -2^60 µs, or a slave number over 2^56, before the scheduler
+  sees it, and allocates the error's message. Only plain integers would get past it, as in
+  `now_micros: i64` and `slave: u64`. That would break every caller and drop the time's unit, so the
+  types stay until the owner asks for it.
 - **Does the retry count include the first try?** SPEC.md marks a slave dead "after exactly its
   retry count of consecutive timeouts", so it does here: with `retries` of 3, the third timeout in a
   row kills the slave. A count of 0 has no meaning then, and is refused.
@@ -28,6 +33,7 @@
 - Every slave starts live and due at time 0. Slaves that are due together go in the order of the list.
 - The gateway judges each poll. A garbled reply is reported as a timeout, and the scheduler takes a
   report however early or late it comes. Until it comes, the bus stays busy.
-- A time earlier than the last one accepted is refused. So is a bus with no slaves.
+- A time that's negative, or earlier than the last one accepted, is refused as having gone back. A bus
+  with no slaves is refused too.
 - `run` has a scheduler of its own, so each call starts with every slave live, at time 0. It ends at
   the first answer that isn't a report on the poll that was sent.

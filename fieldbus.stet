@@ -5,7 +5,7 @@ pub module
 // A panic would cost the gateway its scheduler.
 must not panic
 
-import ./config { Interval, Probing, SlaveConfig, Time }
+import ./config { Interval, Probing, Reading, SlaveConfig, Time }
 import ./health { Health, Outcome, final_run }
 import ./slave { Slave }
 
@@ -41,7 +41,7 @@ pub type Refusal =
   | wrong_poll(Poll)
   // There's no poll to report on.
   | nothing_outstanding
-  // The time is earlier than one that the scheduler has already accepted.
+  // The time is negative, or earlier than one that the scheduler has already accepted.
   | time_went_back
 
 Refusal is Shown {
@@ -50,7 +50,7 @@ Refusal is Shown {
       :bus_busy(poll) => "poll {poll.ticket} of slave {poll.slave} hasn't been reported yet"
       :wrong_poll(poll) => "expected a report on poll {poll.ticket} of slave {poll.slave}"
       :nothing_outstanding => "no poll is outstanding"
-      :time_went_back => "the time is earlier than in a previous call"
+      :time_went_back => "the time is negative, or earlier than in a previous call"
     }
   }
 }
@@ -96,7 +96,7 @@ spec fn is_first_in_line(slaves: [Slave], first: Int) -> Bool {
 }
 
 // Starts a poll of the slave that has been due longest, or else says when one will be due.
-export fn Scheduler.next_poll(edit self, now: Time) -> Next fails Refusal {
+export fn Scheduler.next_poll(edit self, now: Reading) -> Next fails Refusal {
   // **No heap.**
   claim never allocates
   claim never frees
@@ -157,7 +157,7 @@ export fn Scheduler.next_poll(edit self, now: Time) -> Next fails Refusal {
 }
 
 // Ends the outstanding poll. If that kills the slave or brings it back, returns its new health.
-export fn Scheduler.record(edit self, report: Report, now: Time) -> Health? fails Refusal {
+export fn Scheduler.record(edit self, report: Report, now: Reading) -> Health? fails Refusal {
   // **No heap.**
   claim never allocates
   claim never frees

@@ -74,4 +74,11 @@ test "a clock that goes back is refused, and the poll can still be reported" {
   expect scheduler.next_poll(11ms) fails :time_went_back
 }
 
+test "a negative time is refused like any other that has gone back" {
+  var scheduler = Scheduler([fast], probing)
+  expect scheduler.next_poll(-1us) fails :time_went_back
+  poll = scheduler.start(0s)
+  expect scheduler.record(report(poll, :reply), -1us) fails :time_went_back
+}
+
 expect Scheduler([fast], probing).health(each(-1, 1)) is none

@@ -15,7 +15,8 @@ const PROBING: Probing = Probing {
     replies_to_recover: 2,
 };
 
-/// The last time and the last slave number that the binding lets through.
+/// The ends of the ranges that the binding lets through.
+const EARLIEST: Micros = Micros(-1 << 60);
 const END_OF_TIME: Micros = Micros(1 << 59);
 const LAST_SLAVE: usize = 1 << 56;
 
@@ -105,14 +106,28 @@ fn a_setting_outside_its_range_is_rejected() {
     );
 }
 
+/// The binding itself rejects these, and allocates its error's message. See NOTES.md.
 #[test]
-fn a_bad_time_leaves_the_scheduler_usable() {
+fn an_argument_beyond_the_bindings_range_leaves_the_scheduler_usable() {
+    fn is_rejected<T>(answer: Result<T, Error<Refusal>>) -> bool {
+        matches!(answer, Err(Error::Call(error)) if error.kind == ErrorKind::InvalidArgument)
+    }
+
     let mut scheduler = Scheduler::new(&SLAVES, &PROBING).unwrap();
-    assert!(matches!(
-        scheduler.next_poll(Micros(-1)),
-        Err(Error::Call(_))
-    ));
-    assert!(matches!(scheduler.next_poll(Micros(0)), Ok(Next::Send(_))));
+    let times = [i64::MIN, EARLIEST.0 - 1, END_OF_TIME.0 + 1, i64::MAX].map(Micros);
+    for time in times {
+        assert!(is_rejected(scheduler.next_poll(time)));
+    }
+
+    let reply = report(&start(&mut scheduler, Micros(0)), Outcome::Reply);
+    for time in times {
+        assert!(is_rejected(scheduler.record(&reply, time)));
+    }
+    for slave in [LAST_SLAVE + 1, usize::MAX] {
+        let wrong = Report { slave, ..reply };
+        assert!(is_rejected(scheduler.record(&wrong, Micros(0))));
+    }
+    assert_eq!(scheduler.record(&reply, END_OF_TIME).unwrap(), None);
 }
 
 #[test]
@@ -202,4 +217,18 @@ fn no_refusal_uses_the_heap() {
     assert_eq!(refused, Refusal::NothingOutstanding);
     let refused = refusal(|| scheduler.next_poll(Micros(0)));
     assert_eq!(refused, Refusal::TimeWentBack);
+}
+
+#[test]
+fn a_negative_time_is_refused_without_the_heap() {
+    for time in [Micros(-1), EARLIEST] {
+        let mut scheduler = Scheduler::new(&SLAVES, &PROBING).unwrap();
+        let refused = refusal(|| scheduler.next_poll(time));
+        assert_eq!(refused, Refusal::TimeWentBack);
+
+        let reply = report(&start(&mut scheduler, Micros(0)), Outcome::Reply);
+        let refused = refusal(|| scheduler.record(&reply, time));
+        assert_eq!(refused, Refusal::TimeWentBack);
+        assert_eq!(scheduler.record(&reply, Micros(0)).unwrap(), None);
+    }
 }
