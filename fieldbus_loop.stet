@@ -58,13 +58,27 @@ export fn run(slaves: [SlaveConfig], probing: Probing) waits fails Halt uses Bus
     }
   }
 
-  // The bus gets the polls that the scheduler chose, and the scheduler gets the bus's reports.
-  claim before Bus.exchange(poll) {
-    last Scheduler.next_poll returned :send(chosen) and chosen == poll
+  // There's one scheduler, and it has the caller's settings.
+  claim before Scheduler.new(its_slaves, its_probing) {
+    Scheduler.new never called and its_slaves == slaves and its_probing == probing
   }
 
+  // The bus gets each poll that the scheduler chose, once.
+  claim before Bus.exchange(poll) {
+    last Scheduler.next_poll returned :send(chosen)
+      and chosen == poll
+      and after Bus.exchange returned _ { Scheduler.next_poll called }
+  }
+
+  // The scheduler gets each of the bus's reports, once, before it chooses again.
   claim before Scheduler.record(_, report, _) {
-    last Bus.exchange returned :reported(given) and given == report
+    last Bus.exchange returned :reported(given)
+      and given == report
+      and after Scheduler.record returned _ { Bus.exchange called }
+  }
+
+  claim before Scheduler.next_poll(_, _) {
+    after Scheduler.next_poll returned :send(_) { Scheduler.record returned _ }
   }
 
   claim if succeeds { last Bus.exchange returned :stop }
