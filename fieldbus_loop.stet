@@ -81,6 +81,10 @@ export fn run(slaves: [SlaveConfig], probing: Probing) waits fails Halt uses Bus
     after Scheduler.next_poll returned :send(_) { Scheduler.record returned _ }
   }
 
+  // The scheduler gets the clock's times, read after the latest poll or sleep has ended.
+  claim before Scheduler.next_poll(_, now) { is_current(now) }
+  claim before Scheduler.record(_, _, now) { is_current(now) }
+
   claim if succeeds { last Bus.exchange returned :stop }
 
   var scheduler = Scheduler(slaves, probing)
@@ -100,6 +104,15 @@ export fn run(slaves: [SlaveConfig], probing: Probing) waits fails Halt uses Bus
       }
     }
   }
+}
+
+// Whether `now` is the time from the clock's first reading to its latest, with no wait since then.
+spec fn is_current(now: Duration) -> Bool {
+  Clock.monotonic.calls.first()?.result is some(start)
+    and last Clock.monotonic returned latest
+    and now == latest - start
+    and after Bus.exchange returned _ { Clock.monotonic called }
+    and after Timer.sleep returned _ { Clock.monotonic called }
 }
 
 // Returns none if the bus says to stop.
