@@ -27,7 +27,8 @@ pub port Bus {
   health_changed(slave: Size, health: Health)
 }
 
-claim never uses Bus.exchange except [run]
+claim never uses Bus except [run]
+claim never uses Timer except [run]
 
 // Why `run` ended without being asked to stop.
 pub type Halt =
@@ -85,7 +86,38 @@ export fn run(slaves: [SlaveConfig], probing: Probing) waits fails Halt uses Bus
   claim before Scheduler.next_poll(_, now) { is_current(now) }
   claim before Scheduler.record(_, _, now) { is_current(now) }
 
+  // **Fair turns.** It sleeps exactly when nothing is due, and asks for just the time that's left.
+  claim before Timer.sleep(length) {
+    last Scheduler.next_poll(_, now) returned :wait(upcoming)
+      and length == upcoming.due - now
+      and after Timer.sleep returned _ { Scheduler.next_poll called }
+  }
+
+  claim before Scheduler.next_poll(_, _) {
+    after Scheduler.next_poll returned :wait(_) { Timer.sleep called }
+  }
+
+  claim never uses Timer except [Timer.sleep]
+
+  // The bus is told of each death and recovery, once, before the next poll is chosen.
+  claim before Bus.health_changed(slave, health) {
+    last Scheduler.record(_, report, _) returned change
+      and change == health
+      and slave == report.slave
+      and after Bus.health_changed returned _ { Scheduler.record called }
+  }
+
+  claim before Scheduler.next_poll(_, _) {
+    after Scheduler.record returned some(_) { Bus.health_changed called }
+  }
+
+  // It only ends when it's told to stop, gets a bad answer or is interrupted.
   claim if succeeds { last Bus.exchange returned :stop }
+  claim if fails :bad_report(poll) { last Bus.exchange(poll) returned :malformed }
+  claim if fails :interrupted {
+    last Bus.exchange returned (:timed_out | :canceled)
+      or (last Timer.sleep returned answer and answer is not :woke)
+  }
 
   var scheduler = Scheduler(slaves, probing)
   start = Clock.monotonic()
