@@ -57,7 +57,7 @@ Refusal is Shown {
 
 // The schedule of one bus. It's unique, since a copy could start a second poll.
 pub unique type Scheduler {
-  slaves: List<Slave>,
+  internal readonly slaves: List<Slave>,
   outstanding: Poll? = none,
   next_ticket: u64 = 0,
   // The ticket of every poll so far.

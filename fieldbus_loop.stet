@@ -8,7 +8,7 @@ pub module
 must only panic explicitly
 
 import ./config { Probing, SlaveConfig, Time }
-import ./health { Health }
+import ./health { Health, Outcome, health_after }
 import ./fieldbus { Poll, Report, Scheduler }
 
 // The gateway's side of `run`.
@@ -57,6 +57,17 @@ export fn run(slaves: [SlaveConfig], probing: Probing) waits fails Halt uses Bus
         and report.slave == earlier.slave
         and report.ticket == earlier.ticket
     }
+  }
+
+  // **Death** and **recovery**, by what the bus has reported and what the caller asked for.
+  claim before Bus.exchange(poll) {
+    poll.slave < slaves.size
+      and poll.timeout == slaves[poll.slave].timeout
+      and poll.is_probe == (reported_health(poll.slave, slaves[poll.slave], probing) is :dead)
+  }
+
+  claim before Bus.health_changed(slave, health) {
+    slave < slaves.size and health == reported_health(slave, slaves[slave], probing)
   }
 
   // There's one scheduler, and it has the caller's settings.
@@ -122,6 +133,13 @@ export fn run(slaves: [SlaveConfig], probing: Probing) waits fails Halt uses Bus
   var scheduler = Scheduler(slaves, probing)
   start = Clock.monotonic()
   loop {
+    invariant scheduler.slaves.size == slaves.size
+    invariant every index, slave in scheduler.slaves {
+      slave.config == slaves[index]
+        and slave.probing == probing
+        and slave.monitor.history == outcomes_of(index, Bus.exchange.calls)
+    }
+
     now = time_since(start)
     next = scheduler.next_poll(now) catch refusal { panic("a poll was refused: {refusal}") }
     match next {
@@ -135,6 +153,22 @@ export fn run(slaves: [SlaveConfig], probing: Probing) waits fails Halt uses Bus
         if change is some(health) { Bus.health_changed(poll.slave, health) }
       }
     }
+  }
+}
+
+// A slave's health, going only by the bus's answers so far.
+spec fn reported_health(slave: Int, config: SlaveConfig, probing: Probing) -> Health {
+  health_after(outcomes_of(slave, Bus.exchange.calls), config.retries, probing.replies_to_recover)
+}
+
+// How each of a slave's polls ended, in order.
+spec fn outcomes_of(slave: Int, exchanges: [CallOf<Bus.exchange>]) -> [Outcome] {
+  latest = exchanges.last() else return []
+  earlier = outcomes_of(slave, exchanges[..exchanges.size - 1])
+  if latest.args.poll.slave == slave and latest.result is some(:reported(report)) {
+    earlier + [report.outcome]
+  } else {
+    earlier
   }
 }
 

@@ -23,6 +23,15 @@ internal spec fn final_run(history: [Outcome], outcome: Outcome) -> Int {
   if history.last() == outcome { final_run(history[..history.size - 1], outcome) + 1 } else { 0 }
 }
 
+// The health of a slave whose polls have had these outcomes.
+internal spec fn health_after(history: [Outcome], retries: Int, replies_to_recover: Int) -> Health {
+  if history.is_empty() { return :live }
+  match health_after(history[..history.size - 1], retries, replies_to_recover) {
+    :live => if final_run(history, :timeout) == retries { :dead } else { :live }
+    :dead => if final_run(history, :reply) == replies_to_recover { :live } else { :dead }
+  }
+}
+
 internal type Monitor {
   pub readonly retries: Count,
   pub readonly replies_to_recover: Count,
@@ -32,6 +41,7 @@ internal type Monitor {
   // Every outcome so far.
   pub readonly history: ProofOnly<List<Outcome>> = proof_only([]),
 }
+  claim @health == health_after(@history, @retries, @replies_to_recover)
   claim if @health is :live {
     @streak == final_run(@history, :timeout) and @streak < @retries
   }
