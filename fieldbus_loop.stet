@@ -70,6 +70,18 @@ export fn run(slaves: [SlaveConfig], probing: Probing) waits fails Halt uses Bus
     slave < slaves.size and health == reported_health(slave, slaves[slave], probing)
   }
 
+  // **Slow probes.** Since each of the slave's earlier polls ended, the clock has been seen to
+  // advance by the probe interval.
+  claim before Bus.exchange(poll) {
+    if poll.is_probe {
+      last Clock.monotonic returned latest
+        and after Bus.exchange(earlier) returned _ {
+          earlier.slave != poll.slave
+            or any Clock.monotonic returned ended { latest - ended >= probing.interval }
+        }
+    }
+  }
+
   // There's one scheduler, and it has the caller's settings.
   claim before Scheduler.new(its_slaves, its_probing) {
     Scheduler.new never called and its_slaves == slaves and its_probing == probing
@@ -138,6 +150,13 @@ export fn run(slaves: [SlaveConfig], probing: Probing) waits fails Halt uses Bus
       slave.config == slaves[index]
         and slave.probing == probing
         and slave.monitor.history == outcomes_of(index, Bus.exchange.calls)
+    }
+
+    invariant after Bus.exchange(earlier) returned _ {
+      earlier.slave < slaves.size
+        and any Clock.monotonic returned ended {
+          ended - start == scheduler.slaves[earlier.slave].last_ended
+        }
     }
 
     now = time_since(start)
