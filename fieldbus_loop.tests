@@ -43,6 +43,13 @@ test "the loop retries, probes and says when a slave dies or recovers"
     == [(0, :dead), (0, :live)]
 }
 
+test "a slave that's dead for over an hour gets each probe once, on time"
+    with Bus = FakeBus(List.filled(4000, :timeout)) {
+  sim.set_max_delay(0ms)
+  run([valve], probing)
+  expect Bus.sent == List.filled_by(4000, index => (0, index * 1020))
+}
+
 test "a poll without a proper report is the last" with Bus = FakeBus([:reply, :reply]) {
   Bus.exchange.answer_next(:malformed)
   expect run([meter, valve], probing) fails :bad_report(Poll { slave: 0, ticket: 0, .. })

@@ -1,9 +1,11 @@
-// Compares the scheduler with a plain model, which keeps a log of the polls and works out the rest
-// from that each time.
+// Compares the scheduler and `run` with a plain model, which keeps a log of the polls and works out
+// the rest from that each time.
 
+import sim
 import ../config { Probing, SlaveConfig }
 import ../health { Health, Outcome }
-import ../fieldbus { Report, Scheduler, Upcoming }
+import ../fieldbus { Poll, Report, Scheduler, Upcoming }
+import ../fieldbus_loop { Bus, run }
 
 // Times are a few milliseconds, so that ties and overloads are common.
 type Small = Int where 1 <= it <= 4
@@ -11,6 +13,24 @@ data Device { period: Small, retries: Small }
 data Turn { pause: Small?, length: Small?, outcome: Outcome, is_misreported: Bool }
 data Logged { slave: Int, started: Int, ended: Int, outcome: Outcome }
 data Model { devices: List<Device>, interval: Int, to_recover: Int, log: List<Logged> = [] }
+
+fn Model.new(first: Device, others: [Device?], interval: Small, to_recover: Small) -> Model {
+  var devices: List<Device> = [first]
+  devices.append(others.filter_map(device => device))
+  Model { devices, interval: interval * 3, to_recover }
+}
+
+fn Model.slaves(self) -> List<SlaveConfig> {
+  @devices.map(each => SlaveConfig {
+    period: each.period * 1ms,
+    timeout: 1ms,
+    retries: each.retries,
+  })
+}
+
+fn Model.probing(self) -> Probing {
+  Probing { interval: @interval * 1ms, replies_to_recover: @to_recover }
+}
 
 fn Model.health(self, slave: Int) -> Health {
   outcomes = @log.filter(poll => poll.slave == slave).map(poll => poll.outcome)
@@ -51,17 +71,8 @@ test "the scheduler agrees with the model" (
   to_recover: Small,
   turns: [Turn; 60],
 ) {
-  var devices: List<Device> = [first]
-  devices.append(others.filter_map(device => device))
-  var model = Model { devices, interval: interval * 3, to_recover }, now = 0
-  var scheduler = Scheduler(
-    devices.map(each => SlaveConfig {
-      period: each.period * 1ms,
-      timeout: 1ms,
-      retries: each.retries,
-    }),
-    Probing { interval: interval * 3ms, replies_to_recover: to_recover },
-  )
+  var model = Model(first, others, interval, to_recover), now = 0
+  var scheduler = Scheduler(model.slaves(), model.probing())
 
   for turn in turns {
     now += turn.pause else 0
@@ -89,6 +100,51 @@ test "the scheduler agrees with the model" (
     model.log.push(Logged { slave, started, ended: now, outcome: turn.outcome })
     health = model.health(slave)
     expect if health == health_before { change is none } else { change == health }
-    for other in 0..devices.size { expect scheduler.health(other) == model.health(other) }
+    for other in 0..model.devices.size { expect scheduler.health(other) == model.health(other) }
   }
+}
+
+data Answer { length: Small?, outcome: Outcome }
+
+// Gives each of its answers in turn, logs the polls, and then stops.
+type LoggingBus { answers: List<Answer>, start: MonotonicTime, log: List<Logged> = [] }
+
+LoggingBus is Bus {
+  fn exchange(edit self, poll: Poll) -> Bus.exchange {
+    answer = @answers.get(@log.size) else return :stop
+    started = (Clock.monotonic() - @start).ms()
+    if answer.length is some(length) { _ = Timer.sleep(length * 1ms) }
+    ended = (Clock.monotonic() - @start).ms()
+    @log.push(Logged { slave: poll.slave, started, ended, outcome: answer.outcome })
+    :reported(Report { slave: poll.slave, ticket: poll.ticket, outcome: answer.outcome })
+  }
+
+  fn health_changed(self, _slave: Size, _health: Health) {}
+}
+
+test "run agrees with the model" (
+  first: Device,
+  others: [Device?; 3],
+  interval: Small,
+  to_recover: Small,
+  answers: [Answer; 40],
+) {
+  sim.set_max_delay(0ms)
+  var model = Model(first, others, interval, to_recover)
+  var bus = LoggingBus { answers: copy answers[..], start: Clock.monotonic() }
+  with Bus = edit bus { run(model.slaves(), model.probing()) }
+  expect bus.log.size == answers.size
+
+  var free_at = 0, changes = List<(Int, Health)>()
+  for poll in bus.log {
+    slave = model.next_slave()
+    expect poll.slave == slave and poll.started == max(free_at, model.due(slave))
+
+    health_before = model.health(slave)
+    model.log.push(poll)
+    free_at = poll.ended
+    if model.health(slave) != health_before { changes.push((slave, model.health(slave))) }
+  }
+
+  expect Bus.health_changed.calls.map(call => (Int(call.args.slave), call.args.health)) == changes
 }
