@@ -134,7 +134,11 @@ export fn run(slaves: [SlaveConfig], probing: Probing) waits fails Halt uses Bus
     after Scheduler.record returned some(_) { Bus.health_changed called }
   }
 
-  // It only ends when it's told to stop, gets a bad answer or is interrupted.
+  // A refusal is a panic here, and only a clock that goes back can cause one.
+  claim every Scheduler.next_poll failed refusal { refusal is :time_went_back }
+  claim every Scheduler.record failed refusal { refusal is :time_went_back }
+
+  // Short of a panic, it only ends when it's told to stop, gets a bad answer or is interrupted.
   claim if succeeds { last Bus.exchange returned :stop }
   claim if fails :bad_report(poll) { last Bus.exchange(poll) returned :malformed }
   claim if fails :interrupted {
