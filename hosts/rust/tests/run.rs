@@ -1,6 +1,6 @@
 use std::{
-    cell::RefCell,
-    future::Future,
+    cell::{Cell, RefCell},
+    future::{pending, Future},
     task::{Context, Waker},
     thread::sleep,
     time::{Duration, Instant},
@@ -130,4 +130,38 @@ fn dropping_the_future_ends_the_loop_while_it_sleeps() {
     drop(running);
     sleep(2 * Duration::try_from(PROBING.interval).unwrap());
     assert_eq!(bus.sent.borrow().len(), 1);
+}
+
+/// Never finishes a poll, though it leaves the thread free for others.
+struct StuckBus {
+    sent: Cell<usize>,
+}
+
+impl Bus for StuckBus {
+    async fn exchange(&self, _poll: Poll) -> Answer {
+        self.sent.set(self.sent.get() + 1);
+        pending().await
+    }
+
+    fn health_changed(&self, _slave: usize, _health: Health) -> Result<(), BoxError> {
+        Ok(())
+    }
+}
+
+#[test]
+fn no_poll_starts_while_an_async_one_is_overdue() {
+    let bus = StuckBus { sent: Cell::new(0) };
+    let mut running = Box::pin(run(&SLAVES, &PROBING, &bus));
+
+    // The other slaves are due throughout, and each pause is the poll's whole timeout.
+    for _ in 0..20 {
+        assert!(running
+            .as_mut()
+            .poll(&mut Context::from_waker(Waker::noop()))
+            .is_pending());
+        sleep(SLAVES[0].timeout.try_into().unwrap());
+    }
+
+    drop(running);
+    assert_eq!(bus.sent.get(), 1);
 }
