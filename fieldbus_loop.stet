@@ -59,6 +59,9 @@ export fn run(slaves: [SlaveConfig], probing: Probing) waits fails Halt uses Bus
     }
   }
 
+  // That only looks at polls that have ended, so another task mustn't be able to have one open.
+  claim never uses tasks
+
   // **Death** and **recovery**, by what the bus has reported and what the caller asked for.
   claim before Bus.exchange(poll) {
     poll.slave < slaves.size
