@@ -132,6 +132,43 @@ fn dropping_the_future_ends_the_loop_while_it_sleeps() {
     assert_eq!(bus.sent.borrow().len(), 1);
 }
 
+#[test]
+fn the_future_can_be_dropped_when_a_blocking_bus_is_never_idle() {
+    // Each poll takes a whole period, so a slave is always due.
+    const PERIOD: Duration = Duration::from_millis(5);
+    let slaves = SLAVES.map(|slave| SlaveConfig {
+        period: PERIOD.into(),
+        ..slave
+    });
+    let bus = ScriptedBus {
+        answer: |poll| {
+            // Without this, a loop that kept the thread would hang the test.
+            assert!(poll.ticket < 400, "run never gave the thread back");
+            sleep(PERIOD);
+            Ok(BusExchange::Reported(Report {
+                slave: poll.slave,
+                ticket: poll.ticket,
+                outcome: Outcome::Reply,
+            }))
+        },
+        sent: RefCell::default(),
+    };
+    let mut running = Box::pin(run(&slaves, &PROBING, &bus));
+    while bus.sent.borrow().is_empty() {
+        assert!(running
+            .as_mut()
+            .poll(&mut Context::from_waker(Waker::noop()))
+            .is_pending());
+    }
+
+    // The loop is ready to go on by the time that it's dropped.
+    let sent = bus.sent.borrow().len();
+    sleep(2 * PERIOD);
+    drop(running);
+    sleep(2 * PERIOD);
+    assert_eq!(bus.sent.borrow().len(), sent);
+}
+
 /// Never finishes a poll, though it leaves the thread free for others.
 struct StuckBus {
     sent: Cell<usize>,
