@@ -125,6 +125,13 @@ export fn run(slaves: [SlaveConfig], probing: Probing) waits fails Halt uses Bus
 
   claim never uses Timer except [Timer.sleep]
 
+  // **Can be stopped.** If the bus blocks, then only a sleep gives the caller its thread back, and
+  // one of no length doesn't. So it never goes on choosing polls for 100 ms without a real one.
+  claim before Timer.sleep(length) { length > 0s }
+  claim before Scheduler.next_poll(_, now) {
+    after Scheduler.next_poll(_, earlier) returned _ { now - earlier < 100ms or Timer.sleep called }
+  }
+
   // The bus is told of each death and recovery, once, before the next poll is chosen.
   claim before Bus.health_changed(slave, health) {
     last Scheduler.record(_, report, _) returned change
