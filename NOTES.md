@@ -21,8 +21,10 @@
    no timeout between them.
 4. **Slow probes.** A dead slave is never probed more often than the probe interval.
 5. **Fair turns.** The bus never sits idle while a slave is due, and the slave that has been due
-   longest goes first.
+   longest goes first. The exception is `run`'s pause.
 6. **No heap.** Choosing the next poll and recording an outcome never allocate or free.
+7. **Can be stopped.** `run` gives its caller the thread back, however busy the bus is. For that it
+   pauses for 1 ms after 100 ms without a sleep, as soon as the poll in hand has ended.
 
 ## Other rules
 - A live slave is due at each multiple of its period, counted from time 0. A late poll doesn't move

@@ -63,7 +63,7 @@ pub unique type Scheduler {
   // The ticket of every poll so far.
   tickets: ProofOnly<List<u64>> = proof_only([]),
   // The time of the latest call that was accepted. While a poll is outstanding, that's its start.
-  latest: Time = 0s,
+  internal readonly latest: Time = 0s,
 }
   claim @slaves.size > 0
   claim if @outstanding is some(poll) { poll.slave < @slaves.size }

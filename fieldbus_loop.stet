@@ -46,7 +46,15 @@ Halt is Shown {
   }
 }
 
-// Polls the slaves until the bus says to stop, sleeping until each poll is due.
+// After polling for this long without a sleep, `run` pauses.
+const longest_stretch = 100ms
+
+// A sleep of a few microseconds can be over before the thread is given back, and the binding may
+// round any shorter one up to this.
+const pause = 1ms
+
+// Polls the slaves until the bus says to stop, sleeping until each poll is due. After 100 ms
+// without a sleep it pauses for 1 ms, so that it can be dropped even if the bus is never idle.
 export fn run(slaves: [SlaveConfig], probing: Probing) waits fails Halt uses Bus, Clock, Timer {
   require slaves.size > 0, "a bus needs at least one slave"
 
@@ -112,11 +120,12 @@ export fn run(slaves: [SlaveConfig], probing: Probing) waits fails Halt uses Bus
   claim before Scheduler.next_poll(_, now) { is_current(now) }
   claim before Scheduler.record(_, _, now) { is_current(now) }
 
-  // **Fair turns.** It sleeps exactly when nothing is due, and asks for just the time that's left.
+  // **Fair turns.** When nothing is due, it sleeps for just the time that's left. Its only other
+  // sleep is a pause of 1 ms, between polls and after 100 ms awake.
   claim before Timer.sleep(length) {
-    last Scheduler.next_poll(_, now) returned :wait(upcoming)
-      and length == upcoming.due - now
+    (is_time_until_due(length) or (length == 1ms and has_been_awake_for(100ms)))
       and after Timer.sleep returned _ { Scheduler.next_poll called }
+      and after Scheduler.next_poll returned :send(_) { Scheduler.record returned _ }
   }
 
   claim before Scheduler.next_poll(_, _) {
@@ -157,6 +166,7 @@ export fn run(slaves: [SlaveConfig], probing: Probing) waits fails Halt uses Bus
   }
 
   var scheduler = Scheduler(slaves, probing)
+  var awake_since: Time? = none
   start = Clock.monotonic()
   loop {
     invariant scheduler.slaves.size == slaves.size
@@ -173,10 +183,32 @@ export fn run(slaves: [SlaveConfig], probing: Probing) waits fails Halt uses Bus
         }
     }
 
+    invariant after Scheduler.next_poll(_, earlier) returned _ {
+      Timer.sleep called or (awake_since is some(since) and since <= earlier)
+    }
+
+    invariant if awake_since is some(since) {
+      since <= scheduler.latest
+        and after Timer.sleep returned _ {
+          Scheduler.next_poll called and any Clock.monotonic returned woke { woke - start == since }
+        }
+    }
+
     now = time_since(start)
+    woke_at = awake_since else now
+    if now - woke_at >= longest_stretch {
+      sleep(pause)
+      awake_since = none
+      continue
+    }
+
+    awake_since = woke_at
     next = scheduler.next_poll(now) catch refusal { panic("a poll was refused: {refusal}") }
     match next {
-      :wait(upcoming) => if Timer.sleep(upcoming.due - now) is not :woke { fail :interrupted }
+      :wait(upcoming) => {
+        sleep(upcoming.due - now)
+        awake_since = none
+      }
       :send(poll) => {
         report = exchange(poll) else return
         change = scheduler.record(report, time_since(start)) catch refusal {
@@ -212,6 +244,25 @@ spec fn is_current(now: Duration) -> Bool {
     and now == latest - start
     and after Bus.exchange returned _ { Clock.monotonic called }
     and after Timer.sleep returned _ { Clock.monotonic called }
+}
+
+// Whether the scheduler's latest answer was to wait for this long.
+spec fn is_time_until_due(length: Duration) -> Bool {
+  last Scheduler.next_poll(_, now) returned :wait(upcoming) and length == upcoming.due - now
+}
+
+// Whether the clock has been seen to advance by `length` since the start, and since each sleep.
+spec fn has_been_awake_for(length: Duration) -> Bool {
+  Clock.monotonic.calls.first()?.result is some(start)
+    and last Clock.monotonic returned latest
+    and latest - start >= length
+    and after Timer.sleep returned _ {
+      any Clock.monotonic returned woke { latest - woke >= length }
+    }
+}
+
+fn sleep(length: Duration) fails Halt {
+  if Timer.sleep(length) is not :woke { fail :interrupted }
 }
 
 // Returns none if the bus says to stop.

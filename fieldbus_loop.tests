@@ -50,6 +50,13 @@ test "a slave that's dead for over an hour gets each probe once, on time"
   expect Bus.sent == List.filled_by(4000, index => (0, index * 1020))
 }
 
+test "a bus that's never idle gets a pause of 1 ms after each 100 ms"
+    with Bus = FakeBus(List.filled(160, :reply)) {
+  sim.set_max_delay(0ms)
+  run([SlaveConfig { ..meter, period: 1ms }], probing)
+  expect Bus.sent == List.filled_by(160, index => (0, index * 2 + index / 50))
+}
+
 test "a poll without a proper report is the last" with Bus = FakeBus([:reply, :reply]) {
   Bus.exchange.answer_next(:malformed)
   expect run([meter, valve], probing) fails :bad_report(Poll { slave: 0, ticket: 0, .. })

@@ -135,10 +135,12 @@ test "run agrees with the model" (
   with Bus = edit bus { run(model.slaves(), model.probing()) }
   expect bus.log.size == answers.size
 
-  var free_at = 0, changes = List<(Int, Health)>()
+  var free_at = 0, woke_at = 0, changes = List<(Int, Health)>()
   for poll in bus.log {
     slave = model.next_slave()
-    expect poll.slave == slave and poll.started == max(free_at, model.due(slave))
+    pause = if free_at - woke_at >= 100 { 1 } else { 0 }
+    expect poll.slave == slave and poll.started == max(free_at + pause, model.due(slave))
+    if poll.started > free_at { woke_at = poll.started }
 
     health_before = model.health(slave)
     model.log.push(poll)
