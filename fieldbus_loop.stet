@@ -116,7 +116,7 @@ export fn run(slaves: [SlaveConfig], probing: Probing) waits fails Halt uses Bus
     after Scheduler.next_poll returned :send(_) { Scheduler.record returned _ }
   }
 
-  // The scheduler gets the clock's times, read after the latest poll or sleep has ended.
+  // The scheduler gets the clock's times, read after the latest sleep or call of the bus.
   claim before Scheduler.next_poll(_, now) { is_current(now) }
   claim before Scheduler.record(_, _, now) { is_current(now) }
 
@@ -243,6 +243,7 @@ spec fn is_current(now: Duration) -> Bool {
     and last Clock.monotonic returned latest
     and now == latest - start
     and after Bus.exchange returned _ { Clock.monotonic called }
+    and after Bus.health_changed returned _ { Clock.monotonic called }
     and after Timer.sleep returned _ { Clock.monotonic called }
 }
 
