@@ -141,6 +141,11 @@ export fn run(slaves: [SlaveConfig], probing: Probing) waits fails Halt uses Bus
     after Scheduler.next_poll(_, earlier) returned _ { now - earlier < 100ms or Timer.sleep called }
   }
 
+  // Once a sleep or a pause is interrupted, no more polls are chosen.
+  claim before Scheduler.next_poll(_, _) {
+    every Timer.sleep returned answer { answer is :woke }
+  }
+
   // The bus is told of each death and recovery, once, before the next poll is chosen.
   claim before Bus.health_changed(slave, health) {
     last Scheduler.record(_, report, _) returned change
