@@ -162,6 +162,15 @@ export fn run(slaves: [SlaveConfig], probing: Probing) waits fails Halt uses Bus
   claim every Scheduler.next_poll failed refusal { refusal is :time_went_back }
   claim every Scheduler.record failed refusal { refusal is :time_went_back }
 
+  // It only panics if the clock has gone back, or has run for 18,000 years.
+  claim never panics except [give_up_on_clock]
+  claim before give_up_on_clock() {
+    last Clock.monotonic returned latest
+      and any Clock.monotonic returned earlier {
+        latest < earlier or latest - earlier > (1 << 59) * 1us
+      }
+  }
+
   // Short of a panic, it only ends when it's told to stop, gets a bad answer or is interrupted.
   claim if succeeds { last Bus.exchange returned :stop }
   claim if fails :bad_report(poll) { last Bus.exchange(poll) returned :malformed }
@@ -188,6 +197,7 @@ export fn run(slaves: [SlaveConfig], probing: Probing) waits fails Halt uses Bus
         }
     }
 
+    invariant any Clock.monotonic returned reading { reading - start == scheduler.latest }
     invariant after Scheduler.next_poll(_, earlier) returned _ {
       Timer.sleep called or (awake_since is some(since) and since <= earlier)
     }
@@ -208,7 +218,7 @@ export fn run(slaves: [SlaveConfig], probing: Probing) waits fails Halt uses Bus
     }
 
     awake_since = woke_at
-    next = scheduler.next_poll(now) catch refusal { panic("a poll was refused: {refusal}") }
+    next = scheduler.next_poll(now) catch _ { give_up_on_clock() }
     match next {
       :wait(upcoming) => {
         sleep(upcoming.due - now)
@@ -216,10 +226,7 @@ export fn run(slaves: [SlaveConfig], probing: Probing) waits fails Halt uses Bus
       }
       :send(poll) => {
         report = exchange(poll) else return
-        change = scheduler.record(report, time_since(start)) catch refusal {
-          panic("a report was refused: {refusal}")
-        }
-
+        change = scheduler.record(report, time_since(start)) catch _ { give_up_on_clock() }
         if change is some(health) { Bus.health_changed(poll.slave, health) }
       }
     }
@@ -282,5 +289,7 @@ fn exchange(poll: Poll) -> Report? fails Halt {
 }
 
 fn time_since(start: MonotonicTime) -> Time {
-  Time.of(Clock.monotonic() - start) else panic("the monotonic clock went back")
+  Time.of(Clock.monotonic() - start) else give_up_on_clock()
 }
+
+fn give_up_on_clock() -> never { panic("the monotonic clock went back") }
