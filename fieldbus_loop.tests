@@ -57,6 +57,13 @@ test "a bus that's never idle gets a pause of 1 ms after each 100 ms"
   expect Bus.sent == List.filled_by(160, index => (0, index * 2 + index / 50))
 }
 
+test "each of 256 slaves gets its turn, and dies of its own timeout"
+    with Bus = FakeBus(List.filled(256, :timeout)) {
+  run(List.filled(256, valve), Probing { ..probing, interval: 1m })
+  expect Bus.health_changed.calls.map(call => (Int(call.args.slave), call.args.health))
+    == List.filled_by(256, slave => (slave, Health.dead))
+}
+
 test "a poll without a proper report is the last" with Bus = FakeBus([:reply, :reply]) {
   Bus.exchange.answer_next(:malformed)
   expect run([meter, valve], probing) fails :bad_report(Poll { slave: 0, ticket: 0, .. })
