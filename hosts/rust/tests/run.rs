@@ -5,7 +5,7 @@ use std::{
     thread::sleep,
     time::{Duration, Instant},
 };
-use stet_fieldbus_loop::stet::{block_on, BoxError, Error, Micros};
+use stet_fieldbus_loop::stet::{block_on, BoxError, Error, ErrorKind, Micros};
 use stet_fieldbus_loop::{
     run, Bus, BusExchange, Halt, Health, Outcome, Poll, Probing, Report, SlaveConfig,
 };
@@ -99,6 +99,17 @@ fn a_report_on_another_poll_ends_the_loop() {
     }
 }
 
+/// The binding itself rejects this number, so it isn't a `BadReport`. See NOTES.md.
+#[test]
+fn a_report_beyond_the_bindings_range_ends_the_loop() {
+    let (result, sent) = run_with(&SLAVES, |poll| timeout(usize::MAX, poll.ticket));
+    assert!(
+        matches!(&result, Err(Error::Call(error)) if error.kind == ErrorKind::Aborted),
+        "{result:?}"
+    );
+    assert_eq!(sent.len(), 1);
+}
+
 #[test]
 fn an_error_from_the_serial_port_comes_back_to_the_gateway() {
     let (result, sent) = run_with(&SLAVES, |_| Err("the port is gone".into()));
@@ -107,6 +118,34 @@ fn an_error_from_the_serial_port_comes_back_to_the_gateway() {
     };
     assert_eq!(error.cause.unwrap().to_string(), "the port is gone");
     assert_eq!(sent.len(), 1);
+}
+
+/// Times out on every poll, and can't take the news of a death.
+struct BrokenAlarm {
+    sent: Cell<usize>,
+}
+
+impl Bus for BrokenAlarm {
+    async fn exchange(&self, poll: Poll) -> Answer {
+        self.sent.set(self.sent.get() + 1);
+        assert!(!poll.is_probe, "run carried on after the error");
+        timeout(poll.slave, poll.ticket)
+    }
+
+    fn health_changed(&self, _slave: usize, _health: Health) -> Result<(), BoxError> {
+        Err("the alarm is gone".into())
+    }
+}
+
+#[test]
+fn an_error_from_health_changed_comes_back_to_the_gateway() {
+    let bus = BrokenAlarm { sent: Cell::new(0) };
+    let result = block_on(run(&SLAVES[..1], &PROBING, &bus));
+    let Err(Error::Call(error)) = result else {
+        panic!("{result:?}")
+    };
+    assert_eq!(error.cause.unwrap().to_string(), "the alarm is gone");
+    assert_eq!(bus.sent.get(), 3);
 }
 
 #[test]
