@@ -3,9 +3,17 @@
 ## Open questions
 - **Does "no heap" cover an argument that's too big for its type?** The Rust binding rejects a time
   over 2^59 µs (18,000 years) or under -2^60 µs, or a slave number over 2^56, before the scheduler
-  sees it, and allocates the error's message. Only plain integers would get past it, as in
-  `now_micros: i64` and `slave: u64`. That would break every caller and drop the time's unit, so the
-  types stay until the owner asks for it.
+  sees it, and allocates the error's message. With `slave: u64` and a `Micros(i64)` of the library's
+  own, such calls are refused off the heap. But every caller would need casts, and would lose
+  `start.elapsed().into()`, so the types stay until the owner asks for it. The same limit makes `run`
+  end with `Aborted`, and not `BadReport`, if the bus reports on a slave over 2^56.
+- **Should `stet_fieldbus_loop` have a `Scheduler` at all?** A crate gets every export that it imports,
+  and this copy uses the heap on a thread's first call. Hiding it would take a wrapper around the
+  scheduler in `stet_fieldbus`, and break whoever uses the copy. For now README.md warns of it.
+- **Should a restart remember which slaves are dead?** A new `Scheduler` or `run` starts with all of
+  them live, and with tickets from 0. So a gateway that calls `run` again after each error polls a dead
+  slave sooner than the probe interval, and a late report from an old `Scheduler` can match a new one's
+  poll. The other choice is a `run` that borrows a `Scheduler` which the gateway keeps.
 - **Does the retry count include the first try?** SPEC.md marks a slave dead "after exactly its
   retry count of consecutive timeouts", so it does here: with `retries` of 3, the third timeout in a
   row kills the slave. A count of 0 has no meaning then, and is refused.
@@ -38,4 +46,6 @@
 - A time that's negative, or earlier than the last one accepted, is refused as having gone back. A bus
   with no slaves is refused too.
 - `run` has a scheduler of its own, so each call starts with every slave live, at time 0. It ends at
-  the first answer that isn't a report on the poll that was sent.
+  the first answer that isn't a report on the poll that was sent, and at any error from the `Bus`.
+  The bus can only answer `Stop` when a poll is due, so to end it sooner, drop the future.
+- Times are whole microseconds, so by a finer clock a probe can be early by a fraction of one.
