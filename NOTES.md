@@ -1,51 +1,55 @@
 # Notes
 
 ## Open questions
-- **Does "no heap" cover an argument that's too big for its type?** The Rust binding rejects a time
-  over 2^59 µs (18,000 years) or under -2^60 µs, or a slave number over 2^56, before the scheduler
-  sees it, and allocates the error's message. With `slave: u64` and a `Micros(i64)` of the library's
-  own, such calls are refused off the heap. But every caller would need casts, and would lose
-  `start.elapsed().into()`, so the types stay until the owner asks for it. The same limit makes `run`
-  end with `Aborted`, and not `BadReport`, if the bus reports on a slave over 2^56.
-- **Should `stet_fieldbus_loop` have a `Scheduler` at all?** A crate gets every export that it imports,
-  and this copy uses the heap on a thread's first call. Hiding it would take a wrapper around the
-  scheduler in `stet_fieldbus`, and break whoever uses the copy. For now README.md warns of it.
-- **Should a restart remember which slaves are dead?** A new `Scheduler` or `run` starts with all of
-  them live, and with tickets from 0. So a gateway that calls `run` again after each error polls a dead
-  slave sooner than the probe interval, and a late report from an old `Scheduler` can match a new one's
-  poll. The other choice is a `run` that borrows a `Scheduler` which the gateway keeps.
-- **Does the retry count include the first try?** SPEC.md marks a slave dead "after exactly its
-  retry count of consecutive timeouts", so it does here: with `retries` of 3, the third timeout in a
-  row kills the slave. A count of 0 has no meaning then, and is refused.
-- **What if a slave's period is longer than the probe interval?** It's still probed at the probe
-  interval, so it's asked more often dead than alive. The other choice, to probe at its period, would
-  make an hourly meter take hours to come back.
+None.
 
 ## Rules that must always hold
+They hold with any settings, of a `Scheduler` and in the loop.
 1. **One at a time.** No two polls are ever outstanding on the bus at once, and a report counts only
    if it's for the one that is.
 2. **Death.** A slave is marked dead after exactly its retry count of consecutive timeouts.
 3. **Recovery.** A dead slave is live again after exactly the configured run of good replies, with
    no timeout between them.
 4. **Slow probes.** A dead slave is never probed more often than the probe interval.
-5. **Fair turns.** The bus never sits idle while a slave is due, and the slave that has been due
-   longest goes first. The exception is `run`'s pause.
+5. **Fair turns.** The bus never sits idle while a slave is ready, but for `run`'s pause. Polls of
+   live urgent slaves go first, but no more of them in a row than the burst limit go ahead of another
+   ready poll. Within each of those two groups, the ready slave that has been due longest goes first.
 6. **No heap.** Choosing the next poll and recording an outcome never allocate or free.
 7. **Can be stopped.** `run` gives its caller the thread back, however busy the bus is. For that it
    pauses for 1 ms after 100 ms without a sleep, as soon as the poll in hand has ended.
+8. **Rests.** A dead slave whose last poll timed out is never probed during a rest. No other slave is
+   held by one. A slave is *ready* when it's due and isn't held.
 
 ## Other rules
+- The retry count includes the first try: with `retries` of 3, the third timeout in a row kills the slave.
 - A live slave is due at each multiple of its period, counted from time 0. A late poll doesn't move
   the later ones, and periods that were missed aren't made up.
-- A retry is due as soon as the timeout is reported, behind any slave that was due earlier.
+- A retry is due as soon as the timeout is reported, behind any ready slave of its group that was due
+  earlier. An urgent slave's retries are urgent, and its probes aren't.
+- A dead slave is due at the probe interval, whatever its period.
 - The probe interval runs from the end of a dead slave's last poll, including the one that killed
   it. It also holds between the good replies of a recovery. A probe is never retried.
-- Every slave starts live and due at time 0. Slaves that are due together go in the order of the list.
+- Every slave starts live and due at time 0. Slaves of one group that are due together go in the
+  order of the list.
+- An urgent poll counts toward the burst limit only if a poll of the other group is ready as it starts.
+  At the limit, the other group gets the next poll. Any poll of that group sets the count to 0.
+- A probe that times out earns a rest of its slave's configured timeout × (100 − share) / share,
+  rounded up to a microsecond, however early or late it's reported. Nothing else earns one, not even
+  the timeout that kills a slave, though a slave is held from that timeout on.
+- The bus has one rest. A new one starts at the report, or is added to the end of one that's running.
+  It's cut at the clock's end, 2^59 µs. Being held doesn't change when a slave was due.
+- When no slave is ready, the answer gives the earliest time that one will be, and the slave that
+  would go then.
+- A burst limit under 1, a share outside 1 to 100 and an urgent slave that isn't on the bus are refused
+  at setup. A slave that's named urgent twice is just urgent. A gateway that gives no settings has no
+  urgent slave and a share of 100, so nothing is ever held or goes ahead.
 - The gateway judges each poll. A garbled reply is reported as a timeout, and the scheduler takes a
   report however early or late it comes. Until it comes, the bus stays busy.
 - A time that's negative, or earlier than the last one accepted, is refused as having gone back. A bus
   with no slaves is refused too.
-- `run` has a scheduler of its own, so each call starts with every slave live, at time 0. It ends at
-  the first answer that isn't a report on the poll that was sent, and at any error from the `Bus`.
-  The bus can only answer `Stop` when a poll is due, so to end it sooner, drop the future.
+- A restart remembers nothing. Each new `Scheduler` and each call of `run` starts at time 0, with every
+  slave live, no rest, and tickets from 0.
+- `run` ends at the first answer that isn't a report on the poll that was sent, and at any error from
+  the `Bus`. A report on a slave over 2^56 ends it with `Aborted`, and not `BadReport`. The bus can only
+  answer `Stop` when a slave is ready, so to end it sooner, drop the future.
 - Times are whole microseconds, so by a finer clock a probe can be early by a fraction of one.

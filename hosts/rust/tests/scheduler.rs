@@ -106,7 +106,7 @@ fn a_setting_outside_its_range_is_rejected() {
     );
 }
 
-/// The binding itself rejects these, and allocates its error's message. See NOTES.md.
+/// The binding itself rejects these, and allocates its error's message. See README.md.
 #[test]
 fn an_argument_beyond_the_bindings_range_leaves_the_scheduler_usable() {
     fn is_rejected<T>(answer: Result<T, Error<Refusal>>) -> bool {
