@@ -32,3 +32,14 @@ pub data Probing {
   // How many good replies in a row make it live again.
   replies_to_recover: Count,
 }
+
+// How the slaves share a bus that can't serve them all at once.
+pub data Sharing {
+  // The urgent slaves, by their positions in the list. While they're live, their polls go first.
+  urgent: List<Size>,
+  // How many urgent polls in a row may go ahead of another poll that's ready.
+  burst_limit: Count,
+}
+
+// What a gateway gets if it doesn't say. With no urgent slave, the burst limit has no effect.
+internal const even_sharing = Sharing { urgent: [], burst_limit: 1 }

@@ -5,7 +5,7 @@ pub module
 // A panic would cost the gateway its scheduler.
 must not panic
 
-import ./config { Interval, Probing, Reading, SlaveConfig, Time }
+import ./config { Count, Interval, Probing, Reading, Sharing, SlaveConfig, Time, even_sharing }
 import ./health { Health, Outcome, final_run }
 import ./slave { Slave }
 
@@ -58,6 +58,9 @@ Refusal is Shown {
 // The schedule of one bus. It's unique, since a copy could start a second poll.
 pub unique type Scheduler {
   internal readonly slaves: List<Slave>,
+  internal readonly burst_limit: Count,
+  // How many urgent polls have gone ahead of another ready poll, since the other group's last one.
+  burst: Int = 0,
   outstanding: Poll? = none,
   next_ticket: u64 = 0,
   // The ticket of every poll so far.
@@ -66,36 +69,84 @@ pub unique type Scheduler {
   internal readonly latest: Time = 0s,
 }
   claim @slaves.size > 0
+  claim 0 <= @burst <= @burst_limit
   claim if @outstanding is some(poll) { poll.slave < @slaves.size }
   claim if @tickets.size < 1 << 64 {
     @next_ticket == @tickets.size and every ticket in @tickets { ticket < @next_ticket }
   }
 
-// Sets up all of the tables. Every slave starts live, and is due at time 0.
+// Sets up all of the tables, with no slave urgent. Every slave starts live, and is due at time 0.
 export fn Scheduler.new(slaves: [SlaveConfig], probing: Probing) -> Scheduler {
   require slaves.size > 0, "a bus needs at least one slave"
 
-  claim result.outstanding is none and result.latest == 0s and result.slaves.size == slaves.size
-  claim result.tickets == []
-  claim every index, slave in result.slaves {
-    slave.config == slaves[index]
-      and slave.probing == probing
-      and slave.due == 0s
-      and slave.monitor.health is :live
-      and slave.monitor.history == []
-  }
+  claim result.is_new(slaves, probing)
+  claim every slave in result.slaves { not slave.is_urgent }
 
-  Scheduler { slaves: slaves.map(config => Slave.new(config, probing)) }
+  Scheduler.with_sharing(slaves, probing, even_sharing)
 }
 
-// Whether no slave is due before this one, and none that's due with it is earlier in the list.
-spec fn is_first_in_line(slaves: [Slave], first: Int) -> Bool {
-  0 <= first < slaves.size and every index, other in slaves {
-    if index < first { slaves[first].due < other.due } else { slaves[first].due <= other.due }
+// Like `new`, but also says how the slaves share the bus.
+export fn Scheduler.with_sharing(
+  slaves: [SlaveConfig],
+  probing: Probing,
+  sharing: Sharing,
+) -> Scheduler {
+  require slaves.size > 0, "a bus needs at least one slave"
+  require sharing.urgent.all(slave => slave < slaves.size), "an urgent slave isn't on the bus"
+
+  claim result.is_new(slaves, probing) and result.burst_limit == sharing.burst_limit
+  claim every index, slave in result.slaves { slave.is_urgent == sharing.urgent.has(index) }
+
+  Scheduler {
+    slaves: List.filled_by(
+      slaves.size,
+      index => Slave.new(slaves[index], probing, sharing.urgent.has(index)),
+    ),
+    burst_limit: sharing.burst_limit,
   }
 }
 
-// Starts a poll of the slave that has been due longest, or else says when one will be due.
+// Whether it has these settings, and nothing has happened yet.
+spec fn Scheduler.is_new(self, slaves: [SlaveConfig], probing: Probing) -> Bool {
+  @outstanding is none
+    and @latest == 0s
+    and @tickets == []
+    and @burst == 0
+    and @slaves.size == slaves.size
+    and every index, slave in @slaves {
+      slave.config == slaves[index]
+        and slave.probing == probing
+        and slave.due == 0s
+        and slave.monitor.health is :live
+        and slave.monitor.history == []
+    }
+}
+
+// Whether this slave is ready at `time`, no ready slave of its group was due before it, and none
+// that was due with it is earlier in the list.
+spec fn Scheduler.is_first_in_line(self, first: Int, time: Duration) -> Bool {
+  0 <= first < @slaves.size and @is_ready(@slaves[first], time) and every index, other in @slaves {
+    if @is_ready(other, time) and goes_ahead(other) == goes_ahead(@slaves[first]) {
+      if index < first { @slaves[first].due < other.due } else { @slaves[first].due <= other.due }
+    }
+  }
+}
+
+// Whether a ready slave of this group may go at `time`, after a burst of this many urgent polls.
+spec fn Scheduler.is_turn_of(self, is_urgent: Bool, time: Duration, burst: Int) -> Bool {
+  if @has_ready(not is_urgent, time) { is_urgent == (burst < @burst_limit) } else { true }
+}
+
+spec fn Scheduler.has_ready(self, is_urgent: Bool, time: Duration) -> Bool {
+  any slave in @slaves { @is_ready(slave, time) and goes_ahead(slave) == is_urgent }
+}
+
+spec fn Scheduler.is_ready(self, slave: Slave, time: Duration) -> Bool { slave.due <= time }
+
+// Whether the slave is in the urgent group.
+spec fn goes_ahead(slave: Slave) -> Bool { slave.is_urgent and slave.monitor.health is :live }
+
+// Starts a poll of the slave whose turn it is, or else says when one will be ready.
 export fn Scheduler.next_poll(edit self, now: Reading) -> Next fails Refusal {
   // **No heap.**
   claim never allocates
@@ -113,6 +164,7 @@ export fn Scheduler.next_poll(edit self, now: Reading) -> Next fails Refusal {
   }
 
   claim if succeeds { @latest == now and identical(@slaves, old @slaves) }
+  claim @burst_limit == old @burst_limit
 
   // Each of the first 2^64 polls gets a new ticket, so a late report can't pass for a later poll's.
   claim if succeeds and result is :send(poll) {
@@ -132,21 +184,52 @@ export fn Scheduler.next_poll(edit self, now: Reading) -> Next fails Refusal {
 
   // **Fair turns.**
   claim if succeeds {
-    (result is :send(_)) == @slaves.any(slave => slave.due <= now)
+    (result is :send(_)) == any slave in @slaves { @is_ready(slave, now) }
   }
 
-  claim if succeeds and result is :send(poll) { is_first_in_line(@slaves, poll.slave) }
+  claim if succeeds and result is :send(poll) {
+    @is_first_in_line(poll.slave, now)
+      and @is_turn_of(goes_ahead(@slaves[poll.slave]), now, old @burst)
+  }
+
   claim if succeeds and result is :wait(next) {
-    is_first_in_line(@slaves, next.slave) and next.due == @slaves[next.slave].due
+    @is_first_in_line(next.slave, next.due)
+      and @is_turn_of(goes_ahead(@slaves[next.slave]), next.due, @burst)
+      and every slave in @slaves { not @is_ready(slave, next.due - 1us) }
+  }
+
+  // The burst counts the urgent polls that start while another poll is ready.
+  claim if succeeds and result is :send(poll) {
+    @burst
+      == if not goes_ahead(@slaves[poll.slave]) {
+        0
+      } else if @has_ready(false, now) {
+        old @burst + 1
+      } else {
+        old @burst
+      }
+  } else {
+    @burst == old @burst
   }
 
   if @outstanding is some(poll) { fail :bus_busy(poll) }
   if now < @latest { fail :time_went_back }
   @latest = now
 
-  index = @slaves.find_min_by(slave => slave.due) else never
+  // Of the slaves that can start soonest, this prefers the group whose turn it is, and then the
+  // slave that has been due longest.
+  is_urgent_turn = @burst < @burst_limit
+  index = @slaves.find_min_by(
+    slave => (max(slave.due, now), slave.has_urgent_poll() != is_urgent_turn, slave.due)
+  ) else never
   chosen = @slaves[index]
   if now < chosen.due { return :wait(Upcoming { slave: index, due: chosen.due }) }
+
+  if not chosen.has_urgent_poll() {
+    @burst = 0
+  } else if @slaves.any(other => not other.has_urgent_poll() and other.due <= now) {
+    @burst += 1
+  }
 
   is_probe = chosen.monitor.health is :dead
   poll = Poll { slave: index, ticket: @next_ticket, timeout: chosen.config.timeout, is_probe }
@@ -174,7 +257,7 @@ export fn Scheduler.record(edit self, report: Report, now: Reading) -> Health? f
   claim if fails { identical(self, old self) } else { @outstanding is none and @latest == now }
 
   // Only the slave that was polled changes.
-  claim @tickets == old @tickets
+  claim @tickets == old @tickets and @burst == old @burst and @burst_limit == old @burst_limit
   claim @slaves.size == (old @slaves).size
   claim every index, slave in @slaves {
     index == report.slave or identical(slave, (old @slaves)[index])
@@ -186,6 +269,7 @@ export fn Scheduler.record(edit self, report: Report, now: Reading) -> Health? f
     spec after = @slaves[report.slave]
     after.config == before.config
       and after.probing == before.probing
+      and after.is_urgent == before.is_urgent
       and after.last_ended == now
       and after.monitor.history == before.monitor.history + [report.outcome]
   }
@@ -212,8 +296,9 @@ export fn Scheduler.record(edit self, report: Report, now: Reading) -> Health? f
     }
   }
 
-  // **Fair turns.** The slave goes behind all that were due before its poll started. If it's live,
-  // it isn't put off for more than a period, and after a reply it rests until a later period.
+  // **Fair turns.** The slave goes behind all of its group that were due before its poll started.
+  // If it's live, it isn't put off for more than a period, and after a reply it rests until a later
+  // period.
   claim if succeeds {
     spec after = @slaves[report.slave]
     after.due >= old @latest

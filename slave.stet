@@ -6,6 +6,7 @@ import ./health { Monitor, Outcome }
 pub type Slave {
   pub readonly config: SlaveConfig,
   pub readonly probing: Probing,
+  pub readonly is_urgent: Bool,
   pub readonly monitor: Monitor,
   // The earliest time for its next poll.
   pub readonly due: Duration = 0s,
@@ -17,9 +18,13 @@ pub type Slave {
   // **Slow probes.**
   claim if @monitor.health is :dead { @due - @last_ended == @probing.interval }
 
-pub fn Slave.new(config: SlaveConfig, probing: Probing) -> Slave {
-  Slave { config, probing, monitor: Monitor.new(config.retries, probing.replies_to_recover) }
+pub fn Slave.new(config: SlaveConfig, probing: Probing, is_urgent: Bool = false) -> Slave {
+  monitor = Monitor.new(config.retries, probing.replies_to_recover)
+  Slave { config, probing, is_urgent, monitor }
 }
+
+// An urgent slave's probes aren't urgent.
+pub fn Slave.has_urgent_poll(self) -> Bool { @is_urgent and @monitor.health is :live }
 
 // Takes the outcome of a poll, and decides when the next is due.
 pub fn Slave.record(edit self, outcome: Outcome, started: Time, ended: Time) {

@@ -2,22 +2,38 @@
 // the rest from that each time.
 
 import sim
-import ../config { Probing, SlaveConfig }
+import ../config { Probing, Sharing, SlaveConfig }
 import ../health { Health, Outcome }
 import ../fieldbus { Poll, Report, Scheduler, Upcoming }
 import ../fieldbus_loop { Bus, run }
 
 // Times are a few milliseconds, so that ties and overloads are common.
 type Small = Int where 1 <= it <= 4
-data Device { period: Small, retries: Small }
+data Device { period: Small, retries: Small, is_urgent: Bool }
+data Settings { burst_limit: Small }
 data Turn { pause: Small?, length: Small?, outcome: Outcome, is_misreported: Bool }
 data Logged { slave: Int, started: Int, ended: Int, outcome: Outcome }
-data Model { devices: List<Device>, interval: Int, to_recover: Int, log: List<Logged> = [] }
 
-fn Model.new(first: Device, others: [Device?], interval: Small, to_recover: Small) -> Model {
+data Model {
+  devices: List<Device>,
+  interval: Int,
+  to_recover: Int,
+  settings: Settings?,
+  log: List<Logged> = [],
+  // The urgent polls that started while another was ready, since the other group's last poll.
+  passed: Int = 0,
+}
+
+fn Model.new(
+  first: Device,
+  others: [Device?],
+  interval: Small,
+  to_recover: Small,
+  settings: Settings?,
+) -> Model {
   var devices: List<Device> = [first]
   devices.append(others.filter_map(device => device))
-  Model { devices, interval: interval * 3, to_recover }
+  Model { devices, interval: interval * 3, to_recover, settings }
 }
 
 fn Model.slaves(self) -> List<SlaveConfig> {
@@ -30,6 +46,16 @@ fn Model.slaves(self) -> List<SlaveConfig> {
 
 fn Model.probing(self) -> Probing {
   Probing { interval: @interval * 1ms, replies_to_recover: @to_recover }
+}
+
+fn Model.sharing(self) -> Sharing? {
+  settings = try @settings
+  var urgent = List<Size>()
+  for slave, device in @devices {
+    if device.is_urgent { urgent.push(slave) }
+  }
+
+  Sharing { urgent, burst_limit: settings.burst_limit }
 }
 
 fn Model.health(self, slave: Int) -> Health {
@@ -55,13 +81,40 @@ fn Model.due(self, slave: Int) -> Int {
   due
 }
 
-fn Model.next_slave(self) -> Int {
-  var best = 0
-  for slave in 1..@devices.size {
-    if @due(slave) < @due(best) { best = slave }
+fn Model.is_urgent(self, slave: Int) -> Bool {
+  @settings is not none and @devices[slave].is_urgent and @health(slave) is :live
+}
+
+// The slaves of one group that are ready, with the one that has been due longest first.
+fn Model.ready(self, now: Int, is_urgent: Bool) -> List<Int> {
+  List
+    .filled_by(@devices.size, slave => Int(slave))
+    .filter(slave => @due(slave) <= now and @is_urgent(slave) == is_urgent)
+    .sorted_by(slave => @due(slave))
+}
+
+fn Model.whose_turn(self, now: Int) -> Int? {
+  if @passed == @settings?.burst_limit { return @ready(now, is_urgent: false)[0] }
+  @ready(now, is_urgent: true).first() else @ready(now, is_urgent: false).first()
+}
+
+// The slave of the next poll, and the first time from `now` on that it can start.
+fn Model.next(self, now: Int) -> (Int, Int) {
+  var time = now
+  loop {
+    if @whose_turn(time) is some(slave) { return (slave, time) }
+    time += 1
+  }
+}
+
+fn Model.add(edit self, poll: Logged) {
+  if not @is_urgent(poll.slave) {
+    @passed = 0
+  } else if not @ready(poll.started, is_urgent: false).is_empty() {
+    @passed += 1
   }
 
-  best
+  @log.push(poll)
 }
 
 test "the scheduler agrees with the model" (
@@ -69,15 +122,18 @@ test "the scheduler agrees with the model" (
   others: [Device?; 3],
   interval: Small,
   to_recover: Small,
+  settings: Settings?,
   turns: [Turn; 60],
 ) {
-  var model = Model(first, others, interval, to_recover), now = 0
-  var scheduler = Scheduler(model.slaves(), model.probing())
+  var model = Model(first, others, interval, to_recover, settings), now = 0
+  var scheduler = match model.sharing() {
+    some(sharing) => Scheduler.with_sharing(model.slaves(), model.probing(), sharing)
+    none => Scheduler(model.slaves(), model.probing())
+  }
 
   for turn in turns {
     now += turn.pause else 0
-    slave = model.next_slave()
-    due = model.due(slave)
+    (slave, due) = model.next(now)
     if now < due {
       expect scheduler.next_poll(now * 1ms) == :wait(Upcoming { slave, due: due * 1ms })
       continue
@@ -97,7 +153,7 @@ test "the scheduler agrees with the model" (
     }
 
     change = scheduler.record(report, now * 1ms)
-    model.log.push(Logged { slave, started, ended: now, outcome: turn.outcome })
+    model.add(Logged { slave, started, ended: now, outcome: turn.outcome })
     health = model.health(slave)
     expect if health == health_before { change is none } else { change == health }
     for other in 0..model.devices.size { expect scheduler.health(other) == model.health(other) }
@@ -130,20 +186,20 @@ test "run agrees with the model" (
   answers: [Answer; 40],
 ) {
   sim.set_max_delay(0ms)
-  var model = Model(first, others, interval, to_recover)
+  var model = Model(first, others, interval, to_recover, none)
   var bus = LoggingBus { answers: copy answers[..], start: Clock.monotonic() }
   with Bus = edit bus { run(model.slaves(), model.probing()) }
   expect bus.log.size == answers.size
 
   var free_at = 0, woke_at = 0, changes = List<(Int, Health)>()
   for poll in bus.log {
-    slave = model.next_slave()
     pause = if free_at - woke_at >= 100 { 1 } else { 0 }
-    expect poll.slave == slave and poll.started == max(free_at + pause, model.due(slave))
+    (slave, start) = model.next(free_at + pause)
+    expect poll.slave == slave and poll.started == start
     if poll.started > free_at { woke_at = poll.started }
 
     health_before = model.health(slave)
-    model.log.push(poll)
+    model.add(poll)
     free_at = poll.ended
     if model.health(slave) != health_before { changes.push((slave, model.health(slave))) }
   }
