@@ -3,7 +3,7 @@
 pub module
 
 // About 18,000 years. It's half of a Duration's range, so a Time plus an Interval is always exact.
-const longest = (1 << 59) * 1us
+internal const longest = (1 << 59) * 1us
 
 // A reading of the gateway's monotonic clock, as the time since it started polling.
 pub type Time = Duration where 0s <= it <= longest
@@ -14,6 +14,7 @@ pub type Reading = Duration where it <= longest
 
 pub type Interval = Duration where 0s < it <= longest
 pub type Count = Int where it >= 1
+pub type Percent = Int where 1 <= it <= 100
 
 // How one slave is polled while it's live.
 pub data SlaveConfig {
@@ -39,7 +40,9 @@ pub data Sharing {
   urgent: List<Size>,
   // How many urgent polls in a row may go ahead of another poll that's ready.
   burst_limit: Count,
+  // The part of the bus's time that probes which time out may take. After each, they rest.
+  probe_share: Percent,
 }
 
 // What a gateway gets if it doesn't say. With no urgent slave, the burst limit has no effect.
-internal const even_sharing = Sharing { urgent: [], burst_limit: 1 }
+internal const even_sharing = Sharing { urgent: [], burst_limit: 1, probe_share: 100 }

@@ -5,8 +5,11 @@ pub module
 // A panic would cost the gateway its scheduler.
 must not panic
 
-import ./config { Count, Interval, Probing, Reading, Sharing, SlaveConfig, Time, even_sharing }
+import ./config {
+  Count, Interval, Percent, Probing, Reading, Sharing, SlaveConfig, Time, even_sharing,
+}
 import ./health { Health, Outcome, final_run }
+import ./rest { end_of_rest, rest_earned }
 import ./slave { Slave }
 
 // A request for the gateway to send now.
@@ -24,13 +27,14 @@ pub data Poll {
 // How a poll ended. Its slave and ticket are those of the Poll.
 pub data Report { slave: Size, ticket: u64, outcome: Outcome }
 
-// The poll that will come next, and when.
+// The poll that will come next, and when it can start. That's later than its slave is due if a rest
+// holds it.
 pub data Upcoming { slave: Size, due: Duration }
 
 pub type Next =
   // Send this poll now, and then report how it ended.
   | send(Poll)
-  // Nothing is due yet, so ask again when this is.
+  // Nothing is ready yet, so ask again when this is.
   | wait(Upcoming)
 
 // A mistake by the gateway. The call that it refuses changes nothing.
@@ -61,6 +65,9 @@ pub unique type Scheduler {
   internal readonly burst_limit: Count,
   // How many urgent polls have gone ahead of another ready poll, since the other group's last one.
   burst: Int = 0,
+  internal readonly probe_share: Percent,
+  // Until this time, no dead slave whose last poll timed out is probed.
+  internal readonly rest_ends: Time = 0s,
   outstanding: Poll? = none,
   next_ticket: u64 = 0,
   // The ticket of every poll so far.
@@ -71,16 +78,19 @@ pub unique type Scheduler {
   claim @slaves.size > 0
   claim 0 <= @burst <= @burst_limit
   claim if @outstanding is some(poll) { poll.slave < @slaves.size }
+  // With the whole bus for probes, nothing is ever held.
+  claim if @probe_share == 100 { @rest_ends <= @latest }
   claim if @tickets.size < 1 << 64 {
     @next_ticket == @tickets.size and every ticket in @tickets { ticket < @next_ticket }
   }
 
-// Sets up all of the tables, with no slave urgent. Every slave starts live, and is due at time 0.
+// Sets up all of the tables, with no urgent slave and no rests. Every slave starts live, and is due
+// at time 0.
 export fn Scheduler.new(slaves: [SlaveConfig], probing: Probing) -> Scheduler {
   require slaves.size > 0, "a bus needs at least one slave"
 
   claim result.is_new(slaves, probing)
-  claim every slave in result.slaves { not slave.is_urgent }
+  claim result.probe_share == 100 and every slave in result.slaves { not slave.is_urgent }
 
   Scheduler.with_sharing(slaves, probing, even_sharing)
 }
@@ -94,7 +104,8 @@ export fn Scheduler.with_sharing(
   require slaves.size > 0, "a bus needs at least one slave"
   require sharing.urgent.all(slave => slave < slaves.size), "an urgent slave isn't on the bus"
 
-  claim result.is_new(slaves, probing) and result.burst_limit == sharing.burst_limit
+  claim result.is_new(slaves, probing)
+  claim result.burst_limit == sharing.burst_limit and result.probe_share == sharing.probe_share
   claim every index, slave in result.slaves { slave.is_urgent == sharing.urgent.has(index) }
 
   Scheduler {
@@ -103,6 +114,7 @@ export fn Scheduler.with_sharing(
       index => Slave.new(slaves[index], probing, sharing.urgent.has(index)),
     ),
     burst_limit: sharing.burst_limit,
+    probe_share: sharing.probe_share,
   }
 }
 
@@ -112,6 +124,7 @@ spec fn Scheduler.is_new(self, slaves: [SlaveConfig], probing: Probing) -> Bool 
     and @latest == 0s
     and @tickets == []
     and @burst == 0
+    and @rest_ends == 0s
     and @slaves.size == slaves.size
     and every index, slave in @slaves {
       slave.config == slaves[index]
@@ -141,7 +154,11 @@ spec fn Scheduler.has_ready(self, is_urgent: Bool, time: Duration) -> Bool {
   any slave in @slaves { @is_ready(slave, time) and goes_ahead(slave) == is_urgent }
 }
 
-spec fn Scheduler.is_ready(self, slave: Slave, time: Duration) -> Bool { slave.due <= time }
+spec fn Scheduler.is_ready(self, slave: Slave, time: Duration) -> Bool {
+  spec is_held =
+    slave.monitor.health is :dead and slave.monitor.history.last() == :timeout and time < @rest_ends
+  slave.due <= time and not is_held
+}
 
 // Whether the slave is in the urgent group.
 spec fn goes_ahead(slave: Slave) -> Bool { slave.is_urgent and slave.monitor.health is :live }
@@ -164,7 +181,7 @@ export fn Scheduler.next_poll(edit self, now: Reading) -> Next fails Refusal {
   }
 
   claim if succeeds { @latest == now and identical(@slaves, old @slaves) }
-  claim @burst_limit == old @burst_limit
+  claim @burst_limit == old @burst_limit and @probe_share == old @probe_share
 
   // Each of the first 2^64 polls gets a new ticket, so a late report can't pass for a later poll's.
   claim if succeeds and result is :send(poll) {
@@ -180,6 +197,12 @@ export fn Scheduler.next_poll(edit self, now: Reading) -> Next fails Refusal {
     poll.timeout == slave.config.timeout
       and poll.is_probe == (slave.monitor.health is :dead)
       and if poll.is_probe { now - slave.last_ended >= slave.probing.interval }
+  }
+
+  // **Rests.**
+  claim @rest_ends == old @rest_ends
+  claim if succeeds and result is :send(poll) and poll.is_probe and now < @rest_ends {
+    @slaves[poll.slave].monitor.history.last() == :reply
   }
 
   // **Fair turns.**
@@ -220,14 +243,21 @@ export fn Scheduler.next_poll(edit self, now: Reading) -> Next fails Refusal {
   // slave that has been due longest.
   is_urgent_turn = @burst < @burst_limit
   index = @slaves.find_min_by(
-    slave => (max(slave.due, now), slave.has_urgent_poll() != is_urgent_turn, slave.due)
+    slave => (
+      max(slave.ready_at(@rest_ends), now),
+      slave.has_urgent_poll() != is_urgent_turn,
+      slave.due,
+    )
   ) else never
   chosen = @slaves[index]
-  if now < chosen.due { return :wait(Upcoming { slave: index, due: chosen.due }) }
+  ready_at = chosen.ready_at(@rest_ends)
+  if now < ready_at { return :wait(Upcoming { slave: index, due: ready_at }) }
 
   if not chosen.has_urgent_poll() {
     @burst = 0
-  } else if @slaves.any(other => not other.has_urgent_poll() and other.due <= now) {
+  } else if @slaves.any(
+    other => not other.has_urgent_poll() and other.ready_at(@rest_ends) <= now
+  ) {
     @burst += 1
   }
 
@@ -257,7 +287,8 @@ export fn Scheduler.record(edit self, report: Report, now: Reading) -> Health? f
   claim if fails { identical(self, old self) } else { @outstanding is none and @latest == now }
 
   // Only the slave that was polled changes.
-  claim @tickets == old @tickets and @burst == old @burst and @burst_limit == old @burst_limit
+  claim @tickets == old @tickets and @burst == old @burst
+  claim @burst_limit == old @burst_limit and @probe_share == old @probe_share
   claim @slaves.size == (old @slaves).size
   claim every index, slave in @slaves {
     index == report.slave or identical(slave, (old @slaves)[index])
@@ -323,6 +354,15 @@ export fn Scheduler.record(edit self, report: Report, now: Reading) -> Health? f
     }
   }
 
+  // **Rests.** Only a probe that times out earns one.
+  claim if succeeds and before.monitor.health is :dead and report.outcome is :timeout {
+    spec starts = if now < old @rest_ends { old @rest_ends } else { now }
+    @rest_ends.micros()
+      == min(starts.micros() + rest_earned(before.config.timeout, @probe_share), 1 << 59)
+  } else {
+    @rest_ends == old @rest_ends
+  }
+
   poll = @outstanding else fail :nothing_outstanding
   if report.slave != poll.slave or report.ticket != poll.ticket { fail :wrong_poll(poll) }
   if now < @latest { fail :time_went_back }
@@ -330,6 +370,10 @@ export fn Scheduler.record(edit self, report: Report, now: Reading) -> Health? f
   edit polled = @slaves[poll.slave]
   health_before = polled.monitor.health
   polled.record(report.outcome, started: @latest, ended: now)
+  if health_before is :dead and report.outcome is :timeout {
+    @rest_ends = end_of_rest(max(@rest_ends, now), polled.config.timeout, @probe_share)
+  }
+
   @outstanding = none
   @latest = now
   if polled.monitor.health == health_before { none } else { polled.monitor.health }

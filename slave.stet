@@ -10,6 +10,8 @@ pub type Slave {
   pub readonly monitor: Monitor,
   // The earliest time for its next poll.
   pub readonly due: Duration = 0s,
+  // Whether it's dead and its latest poll timed out, so that a rest holds it.
+  pub readonly is_silent: Bool = false,
   // When its latest poll ended.
   pub readonly last_ended: ProofOnly<Time> = proof_only(0s),
 }
@@ -17,6 +19,7 @@ pub type Slave {
   claim @monitor.replies_to_recover == @probing.replies_to_recover
   // **Slow probes.**
   claim if @monitor.health is :dead { @due - @last_ended == @probing.interval }
+  claim @is_silent == (@monitor.health is :dead and @monitor.history.last() == :timeout)
 
 pub fn Slave.new(config: SlaveConfig, probing: Probing, is_urgent: Bool = false) -> Slave {
   monitor = Monitor.new(config.retries, probing.replies_to_recover)
@@ -26,9 +29,15 @@ pub fn Slave.new(config: SlaveConfig, probing: Probing, is_urgent: Bool = false)
 // An urgent slave's probes aren't urgent.
 pub fn Slave.has_urgent_poll(self) -> Bool { @is_urgent and @monitor.health is :live }
 
+// The earliest time that it's due and isn't held.
+pub fn Slave.ready_at(self, rest_ends: Time) -> Duration {
+  if @is_silent { max(@due, rest_ends) } else { @due }
+}
+
 // Takes the outcome of a poll, and decides when the next is due.
 pub fn Slave.record(edit self, outcome: Outcome, started: Time, ended: Time) {
   @monitor.record(outcome)
+  @is_silent = @monitor.health is :dead and outcome is :timeout
   @last_ended = proof_only(ended)
   @due = match (@monitor.health, outcome) {
     // This counts from the poll's end, so that a gateway that's slow to send one probe can't bring

@@ -2,17 +2,17 @@
 // the rest from that each time.
 
 import sim
-import ../config { Probing, Sharing, SlaveConfig }
+import ../config { Percent, Probing, Sharing, SlaveConfig }
 import ../health { Health, Outcome }
 import ../fieldbus { Poll, Report, Scheduler, Upcoming }
 import ../fieldbus_loop { Bus, run }
 
 // Times are a few milliseconds, so that ties and overloads are common.
 type Small = Int where 1 <= it <= 4
-data Device { period: Small, retries: Small, is_urgent: Bool }
-data Settings { burst_limit: Small }
-data Turn { pause: Small?, length: Small?, outcome: Outcome, is_misreported: Bool }
-data Logged { slave: Int, started: Int, ended: Int, outcome: Outcome }
+data Device { period: Small, timeout: Small, retries: Small, is_urgent: Bool }
+data Settings { burst_limit: Small, share: Percent }
+data Turn { pause: Small?, length: Small?, outcome: Outcome, is_misreported: Bool, sleeps: Bool }
+data Logged { slave: Int, started: Duration, ended: Duration, outcome: Outcome }
 
 data Model {
   devices: List<Device>,
@@ -22,6 +22,7 @@ data Model {
   log: List<Logged> = [],
   // The urgent polls that started while another was ready, since the other group's last poll.
   passed: Int = 0,
+  rest_ends: Duration = 0s,
 }
 
 fn Model.new(
@@ -39,7 +40,7 @@ fn Model.new(
 fn Model.slaves(self) -> List<SlaveConfig> {
   @devices.map(each => SlaveConfig {
     period: each.period * 1ms,
-    timeout: 1ms,
+    timeout: each.timeout * 1ms,
     retries: each.retries,
   })
 }
@@ -55,7 +56,7 @@ fn Model.sharing(self) -> Sharing? {
     if device.is_urgent { urgent.push(slave) }
   }
 
-  Sharing { urgent, burst_limit: settings.burst_limit }
+  Sharing { urgent, burst_limit: settings.burst_limit, probe_share: settings.share }
 }
 
 fn Model.health(self, slave: Int) -> Health {
@@ -71,13 +72,13 @@ fn Model.health(self, slave: Int) -> Health {
   health
 }
 
-fn Model.due(self, slave: Int) -> Int {
-  last = @log.last_where(poll => poll.slave == slave) else return 0
-  if @health(slave) is :dead { return last.ended + @interval }
+fn Model.due(self, slave: Int) -> Duration {
+  last = @log.last_where(poll => poll.slave == slave) else return 0s
+  if @health(slave) is :dead { return last.ended + @interval * 1ms }
   if last.outcome is :timeout { return last.ended }
 
-  var due = 0
-  while due <= last.started { due += @devices[slave].period }
+  var due = 0s
+  while due <= last.started { due += @devices[slave].period * 1ms }
   due
 }
 
@@ -85,26 +86,35 @@ fn Model.is_urgent(self, slave: Int) -> Bool {
   @settings is not none and @devices[slave].is_urgent and @health(slave) is :live
 }
 
+fn Model.is_held(self, slave: Int, now: Duration) -> Bool {
+  now < @rest_ends
+    and @health(slave) is :dead
+    and @log.last_where(poll => poll.slave == slave)?.outcome == :timeout
+}
+
 // The slaves of one group that are ready, with the one that has been due longest first.
-fn Model.ready(self, now: Int, is_urgent: Bool) -> List<Int> {
+fn Model.ready(self, now: Duration, is_urgent: Bool) -> List<Int> {
   List
     .filled_by(@devices.size, slave => Int(slave))
-    .filter(slave => @due(slave) <= now and @is_urgent(slave) == is_urgent)
+    .filter(
+      slave => @due(slave) <= now and not @is_held(slave, now) and @is_urgent(slave) == is_urgent
+    )
     .sorted_by(slave => @due(slave))
 }
 
-fn Model.whose_turn(self, now: Int) -> Int? {
+fn Model.whose_turn(self, now: Duration) -> Int? {
   if @passed == @settings?.burst_limit { return @ready(now, is_urgent: false)[0] }
   @ready(now, is_urgent: true).first() else @ready(now, is_urgent: false).first()
 }
 
 // The slave of the next poll, and the first time from `now` on that it can start.
-fn Model.next(self, now: Int) -> (Int, Int) {
-  var time = now
-  loop {
+fn Model.next(self, now: Duration) -> (Int, Duration) {
+  times = List.filled_by(@devices.size, slave => @due(slave)) + [now, @rest_ends]
+  for time in times.filter(time => time >= now).sorted() {
     if @whose_turn(time) is some(slave) { return (slave, time) }
-    time += 1
   }
+
+  panic("no slave will ever be ready")
 }
 
 fn Model.add(edit self, poll: Logged) {
@@ -112,6 +122,13 @@ fn Model.add(edit self, poll: Logged) {
     @passed = 0
   } else if not @ready(poll.started, is_urgent: false).is_empty() {
     @passed += 1
+  }
+
+  if @settings is some(settings) and @health(poll.slave) is :dead and poll.outcome is :timeout {
+    if @rest_ends < poll.ended { @rest_ends = poll.ended }
+    @rest_ends += (@devices[poll.slave].timeout * 1000 * (100 - settings.share)).ceil_div(
+      settings.share
+    ) * 1us
   }
 
   @log.push(poll)
@@ -125,34 +142,35 @@ test "the scheduler agrees with the model" (
   settings: Settings?,
   turns: [Turn; 60],
 ) {
-  var model = Model(first, others, interval, to_recover, settings), now = 0
+  var model = Model(first, others, interval, to_recover, settings), now = 0s
   var scheduler = match model.sharing() {
     some(sharing) => Scheduler.with_sharing(model.slaves(), model.probing(), sharing)
     none => Scheduler(model.slaves(), model.probing())
   }
 
   for turn in turns {
-    now += turn.pause else 0
+    now += (turn.pause else 0) * 1ms
     (slave, due) = model.next(now)
     if now < due {
-      expect scheduler.next_poll(now * 1ms) == :wait(Upcoming { slave, due: due * 1ms })
+      expect scheduler.next_poll(now) == :wait(Upcoming { slave, due })
+      if turn.sleeps { now = due }
       continue
     }
 
     health_before = model.health(slave)
-    :send(poll) = scheduler.next_poll(now * 1ms) else panic("slave {slave} is due")
+    :send(poll) = scheduler.next_poll(now) else panic("slave {slave} is ready")
     expect poll.slave == slave and poll.is_probe == (health_before is :dead)
 
     started = now
-    now += turn.length else 0
+    now += (turn.length else 0) * 1ms
     report = Report { slave, ticket: poll.ticket, outcome: turn.outcome }
     if turn.is_misreported {
-      expect scheduler.next_poll(now * 1ms) fails :bus_busy(_)
+      expect scheduler.next_poll(now) fails :bus_busy(_)
       stale = Report { ..report, ticket: poll.ticket -% 1 }
-      expect scheduler.record(stale, now * 1ms) fails :wrong_poll(_)
+      expect scheduler.record(stale, now) fails :wrong_poll(_)
     }
 
-    change = scheduler.record(report, now * 1ms)
+    change = scheduler.record(report, now)
     model.add(Logged { slave, started, ended: now, outcome: turn.outcome })
     health = model.health(slave)
     expect if health == health_before { change is none } else { change == health }
@@ -168,9 +186,9 @@ type LoggingBus { answers: List<Answer>, start: MonotonicTime, log: List<Logged>
 LoggingBus is Bus {
   fn exchange(edit self, poll: Poll) -> Bus.exchange {
     answer = @answers.get(@log.size) else return :stop
-    started = (Clock.monotonic() - @start).ms()
+    started = Clock.monotonic() - @start
     if answer.length is some(length) { _ = Timer.sleep(length * 1ms) }
-    ended = (Clock.monotonic() - @start).ms()
+    ended = Clock.monotonic() - @start
     @log.push(Logged { slave: poll.slave, started, ended, outcome: answer.outcome })
     :reported(Report { slave: poll.slave, ticket: poll.ticket, outcome: answer.outcome })
   }
@@ -191,9 +209,9 @@ test "run agrees with the model" (
   with Bus = edit bus { run(model.slaves(), model.probing()) }
   expect bus.log.size == answers.size
 
-  var free_at = 0, woke_at = 0, changes = List<(Int, Health)>()
+  var free_at = 0s, woke_at = 0s, changes = List<(Int, Health)>()
   for poll in bus.log {
-    pause = if free_at - woke_at >= 100 { 1 } else { 0 }
+    pause = if free_at - woke_at >= 100ms { 1ms } else { 0s }
     (slave, start) = model.next(free_at + pause)
     expect poll.slave == slave and poll.started == start
     if poll.started > free_at { woke_at = poll.started }

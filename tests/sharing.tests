@@ -1,13 +1,13 @@
 // Worked examples of how a scheduler shares the bus, on a gateway that asks again as soon as a poll
 // or a wait ends.
 
-import ../config { Probing, Sharing, SlaveConfig }
-import ../fieldbus { Report, Scheduler }
+import ../config { Count, Percent, Probing, Sharing, SlaveConfig }
+import ../fieldbus { Report, Scheduler, Upcoming }
 import ../health { Outcome }
 
 const usual = SlaveConfig { period: 1s, timeout: 10ms, retries: 1 }
 const probing = Probing { interval: 100ms, replies_to_recover: 2 }
-const sharing = Sharing { urgent: [], burst_limit: 2 }
+const sharing = Sharing { urgent: [], burst_limit: 2, probe_share: 100 }
 
 // Each has a slave and a time. A wait's time is the one that it's for.
 type Event =
@@ -110,4 +110,93 @@ test "if all slaves are urgent or none is, the schedule is the one without setti
   scheduler = Scheduler.with_sharing(slaves, probing, Sharing { ..sharing, urgent })
   expect play(scheduler, ["+", "+-+", "-+"], until: 1s)
     == play(Scheduler(slaves, probing), ["+", "+-+", "-+"], until: 1s)
+}
+
+fn with_share(slaves: Count, probe_share: Percent) -> Scheduler {
+  Scheduler.with_sharing(List.filled(slaves, usual), probing, Sharing { ..sharing, probe_share })
+}
+
+fn probes(events: [Event]) -> List<(Int, Duration)> {
+  sent(events.filter(event => event is :probe(_, _)))
+}
+
+test "each probe that times out holds all of the silent slaves, and a death earns no rest" {
+  expect play(with_share(3, 10), ["-", "-", "-"], until: 410ms) == [
+    :poll(0, 0ms),
+    :dies(0, 10ms),
+    :poll(1, 10ms),
+    :dies(1, 20ms),
+    :poll(2, 20ms),
+    :dies(2, 30ms),
+    :wait(0, 110ms),
+    :probe(0, 110ms),
+    :wait(1, 210ms),
+    :probe(1, 210ms),
+    :wait(2, 310ms),
+    :probe(2, 310ms),
+    :wait(0, 410ms),
+    :probe(0, 410ms),
+  ]
+}
+
+test "a slave that answered its last probe isn't held" {
+  events = play(with_share(3, 5), ["-+", "-", "-"], until: 520ms)
+  expect probes(events) == [(0, 110ms), (1, 120ms), (0, 211ms), (2, 320ms), (1, 520ms)]
+  expect events.has(:recovers(0, 212ms))
+}
+
+test "a rest that's earned during another is added to its end" {
+  expect probes(play(with_share(3, 5), ["-+-", "-", "-"], until: 910ms))
+    == [(0, 110ms), (1, 120ms), (0, 211ms), (2, 510ms), (1, 710ms), (0, 910ms)]
+}
+
+test "each rest is rounded up to a microsecond" {
+  expect probes(play(with_share(2, 3), ["-", "-"], until: 777ms))
+    == [(0, 110ms), (1, 443_334us), (0, 776_668us)]
+}
+
+test "a rest goes by the slave's timeout, however early or late the report is" {
+  var scheduler = with_share(1, 5)
+  reported = each(110ms, 111ms, 1h)
+  for (started, ended) in [(0ms, 10ms), (110ms, reported)] {
+    :send(poll) = scheduler.next_poll(started) else panic("nothing is ready at {started}")
+    _ = scheduler.record(Report { slave: 0, ticket: poll.ticket, outcome: :timeout }, ended)
+  }
+
+  expect scheduler.next_poll(reported + 189_999us)
+    == :wait(Upcoming { slave: 0, due: reported + 190ms })
+}
+
+test "a held slave isn't ready, so urgent polls that pass it don't count toward the limit" {
+  // Slave 1 keeps the bus busy. Slave 0's probe at 150 holds it until 350, though it's due at 260.
+  slaves = [usual, SlaveConfig { ..usual, period: 5ms }]
+  scheduler =
+    Scheduler.with_sharing(slaves, probing, Sharing { ..sharing, urgent: [1], probe_share: 5 })
+  events = play(scheduler, ["-", "+"], until: 400ms, reply_takes: 10ms)
+  expect probes(events) == [(0, 150ms), (0, 370ms)]
+}
+
+test "urgent readings stay fresh when 30 of 40 slaves are cut off" {
+  slow = SlaveConfig { period: 1s, timeout: 200ms, retries: 3 }
+  scheduler = Scheduler.with_sharing(
+    List.filled(4, SlaveConfig { ..slow, period: 100ms }) + List.filled(36, slow),
+    Probing { interval: 5s, replies_to_recover: 2 },
+    Sharing { urgent: [0, 1, 2, 3], burst_limit: 4, probe_share: 10 },
+  )
+  scripts: List<Str> = List.filled_by(40, slave => if slave < 10 { "+" } else { "+-" })
+  events = play(scheduler, scripts, until: 2m, reply_takes: 8ms)
+  expect events.count(event => event is :dies(_, _)) == 30
+
+  var read_at = List.filled(4, 0s), longest_gap = 0s
+  for (slave, at) in sent(events).filter(poll => poll.0 < 4) {
+    longest_gap = max(longest_gap, at - read_at[slave])
+    read_at[slave] = at
+  }
+
+  // An urgent slave is late by no more than the one timeout that was already under way.
+  expect longest_gap <= 100ms + slow.timeout
+  expect read_at.all(at => at > 2m - 300ms)
+
+  // That's a tenth of the second minute.
+  expect probes(events).count(probe => probe.1 >= 1m) * slow.timeout == 6s
 }
