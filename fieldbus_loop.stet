@@ -7,7 +7,7 @@ pub module
 
 must only panic explicitly
 
-import ./config { Probing, SlaveConfig, Time }
+import ./config { Probing, Sharing, SlaveConfig, Time, even_sharing }
 import ./health { Health, Outcome, health_after }
 import ./fieldbus { Poll, Report, Scheduler }
 
@@ -27,8 +27,8 @@ pub port Bus {
   health_changed(slave: Size, health: Health)
 }
 
-claim never uses Bus except [run]
-claim never uses Timer except [run]
+claim never uses Bus except [run_with_sharing]
+claim never uses Timer except [run_with_sharing]
 
 // Why `run` ended without being asked to stop.
 pub type Halt =
@@ -57,6 +57,33 @@ const pause = 1ms
 // without a sleep it pauses for 1 ms, so that it can be dropped even if the bus is never idle.
 export fn run(slaves: [SlaveConfig], probing: Probing) waits fails Halt uses Bus, Clock, Timer {
   require slaves.size > 0, "a bus needs at least one slave"
+
+  // It's one call of `run_with_sharing`, with no urgent slave and no rests, and ends as that does.
+  claim before run_with_sharing(its_slaves, its_probing, sharing) {
+    run_with_sharing never called
+      and its_slaves == slaves
+      and its_probing == probing
+      and sharing.urgent.is_empty()
+      and sharing.probe_share == 100
+  }
+
+  claim if succeeds { run_with_sharing returned _ }
+  claim if fails halt {
+    any run_with_sharing failed its_halt { its_halt == halt }
+  }
+
+  claim never uses tasks
+  claim never panics except [give_up_on_clock]
+  claim before give_up_on_clock() { has_clock_failed() }
+
+  run_with_sharing(slaves, probing, even_sharing)
+}
+
+// Like `run`, but also says how the slaves share the bus. It sleeps until each poll is ready.
+export fn run_with_sharing(slaves: [SlaveConfig], probing: Probing, sharing: Sharing) waits
+    fails Halt uses Bus, Clock, Timer {
+  require slaves.size > 0, "a bus needs at least one slave"
+  require sharing.urgent.all(slave => slave < slaves.size), "an urgent slave isn't on the bus"
 
   // **One at a time.** No poll is sent until every earlier one has had its own report.
   claim before Bus.exchange(_) {
@@ -94,8 +121,11 @@ export fn run(slaves: [SlaveConfig], probing: Probing) waits fails Halt uses Bus
   }
 
   // There's one scheduler, and it has the caller's settings.
-  claim before Scheduler.new(its_slaves, its_probing) {
-    Scheduler.new never called and its_slaves == slaves and its_probing == probing
+  claim before Scheduler.with_sharing(its_slaves, its_probing, its_sharing) {
+    Scheduler.with_sharing never called
+      and its_slaves == slaves
+      and its_probing == probing
+      and its_sharing == sharing
   }
 
   // The bus gets each poll that the scheduler chose, once.
@@ -120,7 +150,7 @@ export fn run(slaves: [SlaveConfig], probing: Probing) waits fails Halt uses Bus
   claim before Scheduler.next_poll(_, now) { is_current(now) }
   claim before Scheduler.record(_, _, now) { is_current(now) }
 
-  // **Fair turns.** When nothing is due, it sleeps for just the time that's left. Its only other
+  // **Fair turns.** When nothing is ready, it sleeps for just the time that's left. Its only other
   // sleep is a pause of 1 ms, between polls and after 100 ms awake.
   claim before Timer.sleep(length) {
     (is_time_until_due(length) or (length == 1ms and has_been_awake_for(100ms)))
@@ -164,12 +194,7 @@ export fn run(slaves: [SlaveConfig], probing: Probing) waits fails Halt uses Bus
 
   // It only panics if the clock has gone back, or has run for 18,000 years.
   claim never panics except [give_up_on_clock]
-  claim before give_up_on_clock() {
-    last Clock.monotonic returned latest
-      and any Clock.monotonic returned earlier {
-        latest < earlier or latest - earlier > (1 << 59) * 1us
-      }
-  }
+  claim before give_up_on_clock() { has_clock_failed() }
 
   // Short of a panic, it only ends when it's told to stop, gets a bad answer or is interrupted.
   claim if succeeds { last Bus.exchange returned :stop }
@@ -179,7 +204,7 @@ export fn run(slaves: [SlaveConfig], probing: Probing) waits fails Halt uses Bus
       or (last Timer.sleep returned answer and answer is not :woke)
   }
 
-  var scheduler = Scheduler(slaves, probing)
+  var scheduler = Scheduler.with_sharing(slaves, probing, sharing)
   var awake_since: Time? = none
   start = Clock.monotonic()
   loop {
@@ -271,6 +296,14 @@ spec fn has_been_awake_for(length: Duration) -> Bool {
     and latest - start >= length
     and after Timer.sleep returned _ {
       any Clock.monotonic returned woke { latest - woke >= length }
+    }
+}
+
+// Whether the clock has been seen to go back, or to run for 18,000 years.
+spec fn has_clock_failed() -> Bool {
+  last Clock.monotonic returned latest
+    and any Clock.monotonic returned earlier {
+      latest < earlier or latest - earlier > (1 << 59) * 1us
     }
 }
 

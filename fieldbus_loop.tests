@@ -12,6 +12,7 @@ type FakeBus {
   start: MonotonicTime,
   // The slave and the time in milliseconds of each poll.
   sent: List<(Int, Int)> = [],
+  probed_at: List<MonotonicTime> = [],
 }
 
 fn FakeBus.new(script: [Outcome]) -> FakeBus { FakeBus { script, start: Clock.monotonic() } }
@@ -20,6 +21,7 @@ FakeBus is Bus {
   fn exchange(edit self, poll: Poll) -> Bus.exchange {
     outcome = @script.get(@sent.size) else return :stop
     @sent.push((poll.slave, (Clock.monotonic() - @start).ms()))
+    if poll.is_probe { @probed_at.push(Clock.monotonic()) }
     _ = Timer.sleep(if outcome is :reply { 2ms } else { poll.timeout })
     :reported(Report { slave: poll.slave, ticket: poll.ticket, outcome })
   }
@@ -88,5 +90,44 @@ test "probes stay apart on the wire when calls are delayed or lost"
   simulate(() => run([valve], probing) catch _ {})
   for index in 1..Bus.sent.size {
     expect Bus.sent[index].1 - Bus.sent[index - 1].1 >= probing.interval.ms()
+  }
+}
+
+const sharing = Sharing { urgent: [], burst_limit: 2, probe_share: 100 }
+
+test "the loop sends urgent polls first, up to the burst limit"
+    with Bus = FakeBus(List.filled(6, :reply)) {
+  sim.set_max_delay(0ms)
+  run_with_sharing(List.filled(5, meter), probing, Sharing { ..sharing, urgent: [2, 3, 4] })
+  expect Bus.sent == [(2, 0), (3, 2), (0, 4), (4, 6), (1, 8), (2, 100)]
+}
+
+test "the loop sleeps through each rest at one go" with Bus = FakeBus(List.filled(6, :timeout)) {
+  sim.set_max_delay(0ms)
+  run_with_sharing([valve, valve], probing, Sharing { ..sharing, probe_share: 1 })
+  expect Bus.sent == [(0, 0), (1, 20), (0, 1020), (1, 3020), (0, 5020), (1, 7020)]
+  expect Timer.sleep.calls.size == 6 + 5  // The fake's timeouts, and the gaps between polls.
+}
+
+test "urgent polls don't go ahead of the pause, and it doesn't restart their count"
+    with Bus = FakeBus(List.filled(160, :reply)) {
+  sim.set_max_delay(0ms)
+  slaves = List.filled(2, SlaveConfig { ..meter, period: 1ms })
+  run_with_sharing(slaves, probing, Sharing { ..sharing, urgent: [1] })
+  expect Bus.sent
+    == List.filled_by(160, index => (if index % 3 == 2 { 0 } else { 1 }, index * 2 + index / 50))
+}
+
+test "rests are kept on the wire when calls are delayed or lost"
+    with Bus = FakeBus(List.filled(6, :timeout)) {
+  simulate(
+    () => run_with_sharing([valve, valve], probing, Sharing {
+      ..sharing,
+      probe_share: 1,
+    }) catch _ {}
+  )
+  probes = Bus.probed_at
+  for index in 1..probes.size {
+    expect probes[index] - probes[index - 1] >= 99 * valve.timeout
   }
 }

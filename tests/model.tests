@@ -5,7 +5,7 @@ import sim
 import ../config { Percent, Probing, Sharing, SlaveConfig }
 import ../health { Health, Outcome }
 import ../fieldbus { Poll, Report, Scheduler, Upcoming }
-import ../fieldbus_loop { Bus, run }
+import ../fieldbus_loop { Bus, run, run_with_sharing }
 
 // Times are a few milliseconds, so that ties and overloads are common.
 type Small = Int where 1 <= it <= 4
@@ -201,18 +201,29 @@ test "run agrees with the model" (
   others: [Device?; 3],
   interval: Small,
   to_recover: Small,
+  settings: Settings?,
   answers: [Answer; 40],
 ) {
   sim.set_max_delay(0ms)
-  var model = Model(first, others, interval, to_recover, none)
+  var model = Model(first, others, interval, to_recover, settings)
   var bus = LoggingBus { answers: copy answers[..], start: Clock.monotonic() }
-  with Bus = edit bus { run(model.slaves(), model.probing()) }
+  with Bus = edit bus {
+    match model.sharing() {
+      some(sharing) => run_with_sharing(model.slaves(), model.probing(), sharing)
+      none => run(model.slaves(), model.probing())
+    }
+  }
+
   expect bus.log.size == answers.size
 
   var free_at = 0s, woke_at = 0s, changes = List<(Int, Health)>()
   for poll in bus.log {
     pause = if free_at - woke_at >= 100ms { 1ms } else { 0s }
-    (slave, start) = model.next(free_at + pause)
+
+    // A test's timer rounds a sleep up to a millisecond, and by then it may be another slave's
+    // turn.
+    (_, ready_at) = model.next(free_at + pause)
+    (slave, start) = model.next(ready_at.round_up(1ms))
     expect poll.slave == slave and poll.started == start
     if poll.started > free_at { woke_at = poll.started }
 
