@@ -141,6 +141,13 @@ spec fn Scheduler.is_new(self, slaves: [SlaveConfig], probing: Probing) -> Bool 
     }
 }
 
+// Whether no slave is due before this one, and none that's due with it is earlier in the list.
+spec fn is_due_first(slaves: [Slave], first: Int) -> Bool {
+  0 <= first < slaves.size and every index, other in slaves {
+    if index < first { slaves[first].due < other.due } else { slaves[first].due <= other.due }
+  }
+}
+
 // Whether this slave is ready at `time`, no ready slave of its group was due before it, and none
 // that was due with it is earlier in the list.
 spec fn Scheduler.is_first_in_line(self, first: Int, time: Duration) -> Bool {
@@ -233,6 +240,33 @@ export fn Scheduler.next_poll(edit self, now: Reading) -> Next fails Refusal {
     @burst == if goes_ahead(@slaves[poll.slave]) { old @burst + passes } else { 0 }
   } else {
     @burst == old @burst
+  }
+
+  // With no urgent slave and a share of 100, only the due times decide.
+  claim if succeeds and @probe_share == 100 and not @slaves.any(slave => slave.is_urgent) {
+    match result {
+      :send(poll) => is_due_first(@slaves, poll.slave) and @slaves[poll.slave].due <= now
+      :wait(next) => is_due_first(@slaves, next.slave) and now < next.due == @slaves[next.slave].due
+    }
+  }
+
+  // Silent slaves cost a working one no idle time: no wait runs past its due time.
+  claim if succeeds and result is :wait(next) {
+    now < next.due and every slave in @slaves {
+      if slave.monitor.health is :live or slave.monitor.history.last() == :reply {
+        next.due <= slave.due
+      }
+    }
+  }
+
+  // A live urgent slave that's due is never passed over twice in a row, since only an urgent poll
+  // leaves the burst above 0.
+  claim if succeeds
+      and result is :send(poll)
+      and (poll.is_probe or not @slaves[poll.slave].is_urgent) {
+    @burst == 0 and every slave in @slaves {
+      if slave.is_urgent and slave.monitor.health is :live and slave.due <= now { old @burst > 0 }
+    }
   }
 
   if @outstanding is some(poll) { fail :bus_busy(poll) }
@@ -365,6 +399,9 @@ export fn Scheduler.record(edit self, report: Report, now: Reading) -> Health? f
   } else {
     @rest_ends == old @rest_ends
   }
+
+  // No report cuts a rest short.
+  claim @rest_ends >= old @rest_ends
 
   poll = @outstanding else fail :nothing_outstanding
   if report.slave != poll.slave or report.ticket != poll.ticket { fail :wrong_poll(poll) }
