@@ -7,7 +7,8 @@ use std::{
 };
 use stet_fieldbus_loop::stet::{block_on, BoxError, Error, ErrorKind, Micros};
 use stet_fieldbus_loop::{
-    run, Bus, BusExchange, Halt, Health, Outcome, Poll, Probing, Report, SlaveConfig,
+    run, run_with_sharing, Bus, BusExchange, Halt, Health, Outcome, Poll, Probing, Report, Sharing,
+    SlaveConfig,
 };
 
 const SLAVES: [SlaveConfig; 3] = [SlaveConfig {
@@ -206,6 +207,96 @@ fn the_future_can_be_dropped_when_a_blocking_bus_is_never_idle() {
     drop(running);
     sleep(2 * PERIOD);
     assert_eq!(bus.sent.borrow().len(), sent);
+}
+
+#[test]
+fn a_bad_sharing_setting_is_rejected_before_any_poll() {
+    for (urgent, burst_limit, probe_share) in [(0, 2, 0), (0, 2, 101), (0, 0, 100), (3, 2, 100)] {
+        let sharing = Sharing {
+            urgent: vec![urgent],
+            burst_limit,
+            probe_share,
+        };
+        let bus = ScriptedBus {
+            answer: |_| Ok(BusExchange::Stop),
+            sent: RefCell::default(),
+        };
+        let result = block_on(run_with_sharing(&SLAVES, &PROBING, &sharing, &bus));
+        assert!(
+            matches!(&result, Err(Error::Call(error)) if error.kind == ErrorKind::InvalidArgument),
+            "{result:?}"
+        );
+        assert!(bus.sent.borrow().is_empty());
+    }
+}
+
+#[test]
+fn probes_are_a_rest_apart_on_the_real_clock() {
+    let slaves = SLAVES.map(|slave| SlaveConfig {
+        retries: 1,
+        ..slave
+    });
+    let sharing = Sharing {
+        urgent: vec![],
+        burst_limit: 1,
+        probe_share: 10,
+    };
+    let bus = ScriptedBus {
+        answer: |poll| match poll.ticket {
+            0..5 => timeout(poll.slave, poll.ticket),
+            _ => Ok(BusExchange::Stop),
+        },
+        sent: RefCell::default(),
+    };
+    block_on(run_with_sharing(&slaves, &PROBING, &sharing, &bus)).unwrap();
+
+    // The clock is read in whole microseconds.
+    let rest = Duration::from_millis(90) - Duration::from_micros(1);
+    let probes = &bus.sent.borrow()[slaves.len()..];
+    assert_eq!(probes.len(), 3);
+    assert!(probes.windows(2).all(|pair| pair[1] - pair[0] >= rest));
+}
+
+#[test]
+fn the_future_can_be_dropped_however_short_or_long_the_rests_are() {
+    // A probe is always due, and the rests are 1 µs, 2 µs, 51 µs and longer than the clock.
+    for timeout_us in [99, 198, 5_000, 1 << 59] {
+        let slaves = SLAVES.map(|slave| SlaveConfig {
+            timeout: Micros(timeout_us),
+            retries: 1,
+            ..slave
+        });
+        let probing = Probing {
+            interval: Micros(1),
+            ..PROBING
+        };
+        let probe_share = if timeout_us > 5_000 { 1 } else { 99 };
+        let sharing = Sharing {
+            urgent: vec![1],
+            burst_limit: 1,
+            probe_share,
+        };
+        let bus = ScriptedBus {
+            answer: |poll| {
+                assert!(poll.ticket < 400, "run never gave the thread back");
+                sleep(Duration::from_millis(5));
+                timeout(poll.slave, poll.ticket)
+            },
+            sent: RefCell::default(),
+        };
+        let mut running = Box::pin(run_with_sharing(&slaves, &probing, &sharing, &bus));
+        while bus.sent.borrow().len() <= slaves.len() {
+            assert!(running
+                .as_mut()
+                .poll(&mut Context::from_waker(Waker::noop()))
+                .is_pending());
+        }
+
+        let sent = bus.sent.borrow().len();
+        drop(running);
+        sleep(Duration::from_millis(10));
+        assert_eq!(bus.sent.borrow().len(), sent);
+    }
 }
 
 /// Never finishes a poll, though it leaves the thread free for others.

@@ -2,7 +2,9 @@ mod heap;
 
 use std::{fmt::Debug, sync::Mutex, thread};
 use stet_fieldbus::stet::{Error, ErrorKind, Micros};
-use stet_fieldbus::{Next, Outcome, Poll, Probing, Refusal, Report, Scheduler, SlaveConfig};
+use stet_fieldbus::{
+    Next, Outcome, Poll, Probing, Refusal, Report, Scheduler, Sharing, SlaveConfig,
+};
 
 const SLAVES: [SlaveConfig; 3] = [SlaveConfig {
     period: Micros::from_millis(50),
@@ -106,6 +108,56 @@ fn a_setting_outside_its_range_is_rejected() {
     );
 }
 
+#[test]
+fn a_sharing_setting_is_taken_only_within_its_range() {
+    let rejection = |urgent: &[usize], burst_limit, probe_share| {
+        let sharing = Sharing {
+            urgent: urgent.to_vec(),
+            burst_limit,
+            probe_share,
+        };
+        Scheduler::with_sharing(&SLAVES, &PROBING, &sharing)
+            .err()
+            .map(|error| error.kind)
+    };
+    let invalid = Some(ErrorKind::InvalidArgument);
+    for share in [i64::MIN, -1, 0, 101, i64::MAX] {
+        assert_eq!(rejection(&[], 2, share), invalid);
+    }
+    for limit in [i64::MIN, -1, 0] {
+        assert_eq!(rejection(&[], limit, 100), invalid);
+    }
+    for slave in [SLAVES.len(), LAST_SLAVE, usize::MAX] {
+        assert_eq!(rejection(&[0, slave], 2, 100), invalid);
+    }
+    assert_eq!(rejection(&[], 1, 1), None);
+    assert_eq!(rejection(&[2, 0, 1, 2], i64::MAX, 100), None);
+}
+
+#[test]
+fn a_rest_thats_too_long_for_the_clock_ends_when_it_does() {
+    let slave = SlaveConfig {
+        timeout: END_OF_TIME,
+        retries: 1,
+        ..SLAVES[0]
+    };
+    let sharing = Sharing {
+        urgent: vec![],
+        burst_limit: 1,
+        probe_share: 1,
+    };
+    let mut scheduler = Scheduler::with_sharing(&[slave], &PROBING, &sharing).unwrap();
+    for now in [Micros(0), PROBING.interval] {
+        let timeout = report(&start(&mut scheduler, now), Outcome::Timeout);
+        scheduler.record(&timeout, now).unwrap();
+    }
+
+    let next = scheduler.next_poll(Micros(END_OF_TIME.0 - 1));
+    assert!(matches!(next, Ok(Next::Wait(next)) if next.due == END_OF_TIME));
+    let timeout = report(&start(&mut scheduler, END_OF_TIME), Outcome::Timeout);
+    assert_eq!(scheduler.record(&timeout, END_OF_TIME).unwrap(), None);
+}
+
 /// The binding itself rejects these, and allocates its error's message. See README.md.
 #[test]
 fn an_argument_beyond_the_bindings_range_leaves_the_scheduler_usable() {
@@ -148,10 +200,23 @@ fn of_several_threads_only_one_gets_the_bus() {
     assert_eq!((sent.count(), refused.count()), (1, 7));
 }
 
-/// The library's own code is proved not to use the heap. This covers the Rust binding around it.
 #[test]
 fn a_new_bus_thread_never_uses_the_heap_even_when_refused() {
-    let mut scheduler = Scheduler::new(&SLAVES, &PROBING).unwrap();
+    assert_stays_off_the_heap(Scheduler::new(&SLAVES, &PROBING).unwrap());
+}
+
+#[test]
+fn urgent_polls_and_rests_never_use_the_heap() {
+    let sharing = Sharing {
+        urgent: vec![1, 2],
+        burst_limit: 1,
+        probe_share: 3,
+    };
+    assert_stays_off_the_heap(Scheduler::with_sharing(&SLAVES, &PROBING, &sharing).unwrap());
+}
+
+/// The library's own code is proved not to use the heap. This covers the Rust binding around it.
+fn assert_stays_off_the_heap(mut scheduler: Scheduler) {
     let mut poll_for_a_while = move || {
         let mut changes = 0;
         for ms in 0..10_000 {
