@@ -1,7 +1,10 @@
 # Notes
 
 ## Open questions
-None.
+- **Should every sleep of under 1 ms leave the loop's pause due?** On a slow machine, a sleep of some
+  microseconds is over before the thread is given back. Short rests are covered, by rule 7. Other short
+  waits still put the pause off, so a probe interval of about 10 µs could keep the thread for good.
+  Covering those too would add pauses to the schedule of a gateway that gives no settings.
 
 ## Rules that must always hold
 They hold with any settings, of a `Scheduler` and in the loop.
@@ -16,7 +19,8 @@ They hold with any settings, of a `Scheduler` and in the loop.
    ready poll. Within each of those two groups, the ready slave that has been due longest goes first.
 6. **No heap.** Choosing the next poll and recording an outcome never allocate or free.
 7. **Can be stopped.** `run` gives its caller the thread back, however busy the bus is. For that it
-   pauses for 1 ms after 100 ms without a sleep, as soon as the poll in hand has ended.
+   pauses for 1 ms after 100 ms without a sleep, as soon as the poll in hand has ended. A sleep of
+   under 1 ms to the end of a rest doesn't count, since it may not give the thread back.
 8. **Rests.** A dead slave whose last poll timed out is never probed during a rest. No other slave is
    held by one. A slave is *ready* when it's due and isn't held.
 

@@ -153,8 +153,10 @@ export fn run_with_sharing(slaves: [SlaveConfig], probing: Probing, sharing: Sha
   // **Fair turns.** When nothing is ready, it sleeps for just the time that's left. Its only other
   // sleep is a pause of 1 ms, between polls and after 100 ms awake.
   claim before Timer.sleep(length) {
-    (is_time_until_due(length) or (length == 1ms and has_been_awake_for(100ms)))
-      and after Timer.sleep returned _ { Scheduler.next_poll called }
+    (is_time_until_due(length) or (length == 1ms and has_been_awake_for(100ms, sharing)))
+      and after Timer.sleep(earlier) returned _ {
+        Scheduler.next_poll called or (length == 1ms and may_be_short_rest(earlier, sharing))
+      }
       and after Scheduler.next_poll returned :send(_) { Scheduler.record returned _ }
   }
 
@@ -169,6 +171,15 @@ export fn run_with_sharing(slaves: [SlaveConfig], probing: Probing, sharing: Sha
   claim before Timer.sleep(length) { length > 0s }
   claim before Scheduler.next_poll(_, now) {
     after Scheduler.next_poll(_, earlier) returned _ { now - earlier < 100ms or Timer.sleep called }
+  }
+
+  // Nor does a sleep of under 1 ms to the end of a rest count as a real one.
+  claim before Scheduler.next_poll(_, now) {
+    after Scheduler.next_poll(_, earlier) returned :send(_) {
+      now - earlier < 100ms
+        or any Timer.sleep(length) returned _ { length >= 1ms }
+        or any Scheduler.next_poll(asked, _) returned :wait(next) { next.due != asked.rest_ends }
+    }
   }
 
   // Once a sleep or a pause is interrupted, no more polls are chosen.
@@ -227,10 +238,18 @@ export fn run_with_sharing(slaves: [SlaveConfig], probing: Probing, sharing: Sha
       Timer.sleep called or (awake_since is some(since) and since <= earlier)
     }
 
+    invariant after Scheduler.next_poll(_, earlier) returned :send(_) {
+      (awake_since is some(since) and since <= earlier)
+        or any Timer.sleep(length) returned _ { length >= 1ms }
+        or any Scheduler.next_poll(asked, _) returned :wait(next) { next.due != asked.rest_ends }
+    }
+
     invariant if awake_since is some(since) {
       since <= scheduler.latest
-        and after Timer.sleep returned _ {
-          Scheduler.next_poll called and any Clock.monotonic returned woke { woke - start == since }
+        and after Timer.sleep(length) returned _ {
+          may_be_short_rest(length, sharing)
+            or (Scheduler.next_poll called
+              and any Clock.monotonic returned woke { woke - start == since })
         }
     }
 
@@ -246,8 +265,12 @@ export fn run_with_sharing(slaves: [SlaveConfig], probing: Probing, sharing: Sha
     next = scheduler.next_poll(now) catch _ { give_up_on_clock() }
     match next {
       :wait(upcoming) => {
-        sleep(upcoming.due - now)
-        awake_since = none
+        length = upcoming.due - now
+        sleep(length)
+
+        // A short rest doesn't put off the pause. It can follow every probe, and on a slow machine
+        // be over each time before the thread is given back.
+        if length >= pause or upcoming.due != scheduler.rest_ends { awake_since = none }
       }
       :send(poll) => {
         report = exchange(poll) else return
@@ -289,14 +312,20 @@ spec fn is_time_until_due(length: Duration) -> Bool {
   last Scheduler.next_poll(_, now) returned :wait(upcoming) and length == upcoming.due - now
 }
 
-// Whether the clock has been seen to advance by `length` since the start, and since each sleep.
-spec fn has_been_awake_for(length: Duration) -> Bool {
+// Whether the clock has been seen to advance by `length` since the start, and since each sleep
+// other than a short rest.
+spec fn has_been_awake_for(length: Duration, sharing: Sharing) -> Bool {
   Clock.monotonic.calls.first()?.result is some(start)
     and last Clock.monotonic returned latest
     and latest - start >= length
-    and after Timer.sleep returned _ {
-      any Clock.monotonic returned woke { latest - woke >= length }
+    and after Timer.sleep(slept) returned _ {
+      may_be_short_rest(slept, sharing)
+        or any Clock.monotonic returned woke { latest - woke >= length }
     }
+}
+
+spec fn may_be_short_rest(length: Duration, sharing: Sharing) -> Bool {
+  length < 1ms and sharing.probe_share < 100
 }
 
 // Whether the clock has been seen to go back, or to run for 18,000 years.

@@ -131,3 +131,34 @@ test "rests are kept on the wire when calls are delayed or lost"
     expect probes[index] - probes[index - 1] >= 99 * valve.timeout
   }
 }
+
+// On a slow machine, a sleep of 10 µs is always over before the thread is given back.
+test "rests of under 1 ms don't put off the pause, and longer ones do"
+    with Bus = FakeBus(List.filled(30, :timeout)) {
+  sim.set_max_delay(0ms)
+
+  // In the second case, the one pause is after the two deaths.
+  (timeout, rest, rests, pauses) = each((9ms, 91us, 27, 2), (99ms, 1ms, 28, 1))
+  slaves = List.filled(2, SlaveConfig { ..valve, timeout })
+  run_with_sharing(
+    slaves,
+    Probing { ..probing, interval: 1us },
+    Sharing { ..sharing, probe_share: 99 },
+  )
+
+  // Beside the fake's timeouts, there's a rest after each of the 28 probes. The first pause comes
+  // straight after a probe, and outlasts its rest.
+  sleeps = Timer.sleep.calls.map(call => call.args.time).filter(length => length != timeout)
+  expect sleeps.sorted() == List.filled(rests, rest) + List.filled(pauses, 1ms)
+}
+
+test "other short sleeps put off the pause, whatever the share"
+    with Bus = FakeBus(List.filled(100, :reply)) {
+  sim.set_max_delay(0ms)
+  run_with_sharing([SlaveConfig { ..meter, period: 3ms - 1us }], probing, Sharing {
+    ..sharing,
+    probe_share: each(10, 100),
+  })
+
+  expect Bus.sent == List.filled_by(100, index => (0, index * 3))
+}

@@ -223,9 +223,18 @@ test "run agrees with the model" (
     // A test's timer rounds a sleep up to a millisecond, and by then it may be another slave's
     // turn.
     (_, ready_at) = model.next(free_at + pause)
-    (slave, start) = model.next(ready_at.round_up(1ms))
+    var start = ready_at.round_up(1ms)
+    is_short_rest = ready_at == model.rest_ends and 0s < ready_at - (free_at + pause) < 1ms
+    if pause > 0s { woke_at = free_at + pause }
+    if is_short_rest and start - woke_at >= 100ms {
+      start += 1ms
+      woke_at = start
+    } else if start > free_at and not is_short_rest {
+      woke_at = start
+    }
+
+    (slave, _) = model.next(start)
     expect poll.slave == slave and poll.started == start
-    if poll.started > free_at { woke_at = poll.started }
 
     health_before = model.health(slave)
     model.add(poll)
