@@ -1,7 +1,8 @@
 //! Times choosing a poll and recording its outcome, on buses where every eighth slave is silent.
+//! Each is timed without settings, and then with urgent slaves and rests.
 use std::{error::Error, time::Instant};
 use stet_fieldbus::stet::Micros;
-use stet_fieldbus::{Next, Outcome, Probing, Report, Scheduler, SlaveConfig};
+use stet_fieldbus::{Next, Outcome, Probing, Report, Scheduler, Sharing, SlaveConfig};
 
 const POLLS: u32 = 1_000_000;
 
@@ -10,7 +11,15 @@ fn main() -> Result<(), Box<dyn Error>> {
         interval: Micros::from_secs(5),
         replies_to_recover: 3,
     };
-    for slave_count in [12, 64, 256] {
+    let sharing = Sharing {
+        urgent: vec![0, 1, 2, 3],
+        burst_limit: 4,
+        probe_share: 10,
+    };
+    for (slave_count, has_settings) in [12, 64, 256]
+        .into_iter()
+        .flat_map(|n| [(n, false), (n, true)])
+    {
         let slaves: Vec<_> = (1..=slave_count)
             .map(|n| SlaveConfig {
                 period: Micros::from_millis(10 * n),
@@ -18,7 +27,14 @@ fn main() -> Result<(), Box<dyn Error>> {
                 retries: 3,
             })
             .collect();
-        let mut scheduler = Scheduler::new(&slaves, &probing)?;
+        let (mut scheduler, label) = if has_settings {
+            (
+                Scheduler::with_sharing(&slaves, &probing, &sharing)?,
+                " with settings",
+            )
+        } else {
+            (Scheduler::new(&slaves, &probing)?, "")
+        };
         let (mut now, mut polls) = (Micros(0), 0);
         let start = Instant::now();
         while polls < POLLS {
@@ -43,7 +59,10 @@ fn main() -> Result<(), Box<dyn Error>> {
                 }
             }
         }
-        println!("{slave_count} slaves: {:?} a poll", start.elapsed() / POLLS);
+        println!(
+            "{slave_count} slaves{label}: {:?} a poll",
+            start.elapsed() / POLLS
+        );
     }
     Ok(())
 }
