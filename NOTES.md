@@ -7,7 +7,7 @@
   Covering those too would add pauses to the schedule of a gateway that gives no settings.
 
 ## Rules that must always hold
-They hold with any settings, of a `Scheduler` and in the loop.
+They hold with any settings, of a `Scheduler` and in the loop. Here `run` means `run_with_sharing` too.
 1. **One at a time.** No two polls are ever outstanding on the bus at once, and a report counts only
    if it's for the one that is.
 2. **Death.** A slave is marked dead after exactly its retry count of consecutive timeouts.
