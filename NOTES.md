@@ -1,10 +1,10 @@
 # Notes
 
 ## Open questions
-- **Should every sleep of under 1 ms leave the loop's pause due?** On a slow machine, a sleep of some
-  microseconds is over before the thread is given back. Short rests are covered, by rule 7. Other short
-  waits still put the pause off, so a probe interval of about 10 µs could keep the thread for good.
-  Covering those too would add pauses to the schedule of a gateway that gives no settings.
+- **Should a request be able to probe a dead slave early?** A request may be for any slave, but rule 4
+  forbids an early probe, so the rule wins and such a request is refused. An operator who has just mended
+  a device has to wait for its next probe. To allow it, rule 4 would need an exception, and so would
+  rule 8 for a slave that's held.
 
 ## Rules that must always hold
 They hold with any settings, of a `Scheduler` and in the loop. Here `run` means `run_with_sharing` too.
@@ -13,16 +13,19 @@ They hold with any settings, of a `Scheduler` and in the loop. Here `run` means 
 2. **Death.** A slave is marked dead after exactly its retry count of consecutive timeouts.
 3. **Recovery.** A dead slave is live again after exactly the configured run of good replies, with
    no timeout between them.
-4. **Slow probes.** A dead slave is never probed more often than the probe interval.
+4. **Slow probes.** A dead slave is never probed more often than the probe interval, even on request.
 5. **Fair turns.** The bus never sits idle while a slave is ready, but for `run`'s pause. Polls of
    live urgent slaves go first, but no more of them in a row than the burst limit go ahead of another
    ready poll. Within each of those two groups, the ready slave that has been due longest goes first.
-6. **No heap.** Choosing the next poll and recording an outcome never allocate or free.
+6. **No heap.** Choosing the next poll, recording an outcome and requesting a reading never allocate
+   or free.
 7. **Can be stopped.** `run` gives its caller the thread back, however busy the bus is. For that it
-   pauses for 1 ms after 100 ms without a sleep, as soon as the poll in hand has ended. A sleep of
-   under 1 ms to the end of a rest doesn't count, since it may not give the thread back.
+   pauses for 1 ms after 100 ms without a sleep of 1 ms or more, as soon as the poll or the sleep in
+   hand has ended. A shorter sleep doesn't count, since it may not give the thread back.
 8. **Rests.** A dead slave whose last poll timed out is never probed during a rest. No other slave is
    held by one. A slave is *ready* when it's due and isn't held.
+9. **Fair requests.** Requests, however many, never make a slave due later, or put it ahead of a ready
+   slave of its group that was due earlier.
 
 ## Other rules
 - The retry count includes the first try: with `retries` of 3, the third timeout in a row kills the slave.
@@ -47,6 +50,15 @@ They hold with any settings, of a `Scheduler` and in the loop. Here `run` means 
 - A burst limit under 1, a share outside 1 to 100 and an urgent slave that isn't on the bus are refused
   at setup. A slave that's named urgent twice is just urgent. A gateway that gives no settings has no
   urgent slave and a share of 100, so nothing is ever held or goes ahead.
+- A request makes its slave due at the request's time, unless it was due earlier. The slave keeps its
+  group. One poll serves all of the requests that were made before it started, and is like any other.
+- A request during the slave's own poll makes it due at the time of the report, and not of the request,
+  unless its period makes it due earlier. If the report leaves it dead, the next probe serves the request.
+- A request for a dead slave is taken if its probe is already due, though a rest still holds it. During
+  its probe, one is taken if a reply would bring it back. Any other is refused, as too soon to probe.
+- A request is refused if its slave isn't on the bus, else if its time has gone back, and else if it's too
+  soon to probe. The time of one that's taken counts as accepted. `run` takes no requests.
+- Whether a sleep puts off the pause goes by the length that `run` asked for, however late it wakes.
 - The gateway judges each poll. A garbled reply is reported as a timeout, and the scheduler takes a
   report however early or late it comes. Until it comes, the bus stays busy.
 - A time that's negative, or earlier than the last one accepted, is refused as having gone back. A bus
