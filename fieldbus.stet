@@ -67,7 +67,7 @@ pub unique type Scheduler {
   burst: Int = 0,
   internal readonly probe_share: Percent,
   // Until this time, no dead slave whose last poll timed out is probed.
-  internal readonly rest_ends: Time = 0s,
+  rest_ends: Time = 0s,
   // Whether the settings leave the order to the due times alone.
   is_even: Bool,
   outstanding: Poll? = none,

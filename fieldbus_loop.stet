@@ -46,7 +46,7 @@ Halt is Shown {
   }
 }
 
-// After polling for this long without a sleep, `run` pauses.
+// After this long without a sleep that's at least as long as a pause, `run` pauses.
 const longest_stretch = 100ms
 
 // A sleep of a few microseconds can be over before the thread is given back, and the binding may
@@ -54,7 +54,8 @@ const longest_stretch = 100ms
 const pause = 1ms
 
 // Polls the slaves until the bus says to stop, sleeping until each poll is due. After 100 ms
-// without a sleep it pauses for 1 ms, so that it can be dropped even if the bus is never idle.
+// without a sleep of 1 ms or more it pauses for 1 ms, so that it can be dropped even if the bus is
+// never idle.
 export fn run(slaves: [SlaveConfig], probing: Probing) waits fails Halt uses Bus, Clock, Timer {
   require slaves.size > 0, "a bus needs at least one slave"
 
@@ -151,11 +152,11 @@ export fn run_with_sharing(slaves: [SlaveConfig], probing: Probing, sharing: Sha
   claim before Scheduler.record(_, _, now) { is_current(now) }
 
   // **Fair turns.** When nothing is ready, it sleeps for just the time that's left. Its only other
-  // sleep is a pause of 1 ms, between polls and after 100 ms awake.
+  // sleep is a pause of 1 ms, between polls and after 100 ms without a sleep of 1 ms or more.
   claim before Timer.sleep(length) {
-    (is_time_until_due(length) or (length == 1ms and has_been_awake_for(100ms, sharing)))
+    (is_time_until_due(length) or (length == 1ms and has_been_awake_for(100ms)))
       and after Timer.sleep(earlier) returned _ {
-        Scheduler.next_poll called or (length == 1ms and may_be_short_rest(earlier, sharing))
+        Scheduler.next_poll called or (length == 1ms and earlier < 1ms)
       }
       and after Scheduler.next_poll returned :send(_) { Scheduler.record returned _ }
   }
@@ -167,18 +168,11 @@ export fn run_with_sharing(slaves: [SlaveConfig], probing: Probing, sharing: Sha
   claim never uses Timer except [Timer.sleep]
 
   // **Can be stopped.** If the bus blocks, then only a sleep gives the caller its thread back, and
-  // one of no length doesn't. So it never goes on choosing polls for 100 ms without a real one.
+  // one of under 1 ms may not. So it never goes on choosing polls for 100 ms without a longer one.
   claim before Timer.sleep(length) { length > 0s }
   claim before Scheduler.next_poll(_, now) {
-    after Scheduler.next_poll(_, earlier) returned _ { now - earlier < 100ms or Timer.sleep called }
-  }
-
-  // Nor does a sleep of under 1 ms to the end of a rest count as a real one.
-  claim before Scheduler.next_poll(_, now) {
-    after Scheduler.next_poll(_, earlier) returned :send(_) {
-      now - earlier < 100ms
-        or any Timer.sleep(length) returned _ { length >= 1ms }
-        or any Scheduler.next_poll(asked, _) returned :wait(next) { next.due != asked.rest_ends }
+    after Scheduler.next_poll(_, earlier) returned _ {
+      now - earlier < 100ms or any Timer.sleep(length) returned _ { length >= 1ms }
     }
   }
 
@@ -235,19 +229,14 @@ export fn run_with_sharing(slaves: [SlaveConfig], probing: Probing, sharing: Sha
 
     invariant any Clock.monotonic returned reading { reading - start == scheduler.latest }
     invariant after Scheduler.next_poll(_, earlier) returned _ {
-      Timer.sleep called or (awake_since is some(since) and since <= earlier)
-    }
-
-    invariant after Scheduler.next_poll(_, earlier) returned :send(_) {
       (awake_since is some(since) and since <= earlier)
         or any Timer.sleep(length) returned _ { length >= 1ms }
-        or any Scheduler.next_poll(asked, _) returned :wait(next) { next.due != asked.rest_ends }
     }
 
     invariant if awake_since is some(since) {
       since <= scheduler.latest
         and after Timer.sleep(length) returned _ {
-          may_be_short_rest(length, sharing)
+          length < 1ms
             or (Scheduler.next_poll called
               and any Clock.monotonic returned woke { woke - start == since })
         }
@@ -268,9 +257,9 @@ export fn run_with_sharing(slaves: [SlaveConfig], probing: Probing, sharing: Sha
         length = upcoming.due - now
         sleep(length)
 
-        // A short rest doesn't put off the pause. It can follow every probe, and on a slow machine
+        // A short sleep doesn't put off the pause. It can follow every poll, and on a slow machine
         // be over each time before the thread is given back.
-        if length >= pause or upcoming.due != scheduler.rest_ends { awake_since = none }
+        if length >= pause { awake_since = none }
       }
       :send(poll) => {
         report = exchange(poll) else return
@@ -312,20 +301,15 @@ spec fn is_time_until_due(length: Duration) -> Bool {
   last Scheduler.next_poll(_, now) returned :wait(upcoming) and length == upcoming.due - now
 }
 
-// Whether the clock has been seen to advance by `length` since the start, and since each sleep
-// other than a short rest.
-spec fn has_been_awake_for(length: Duration, sharing: Sharing) -> Bool {
+// Whether the clock has been seen to advance by `length` since the start, and since each sleep of
+// 1 ms or more.
+spec fn has_been_awake_for(length: Duration) -> Bool {
   Clock.monotonic.calls.first()?.result is some(start)
     and last Clock.monotonic returned latest
     and latest - start >= length
     and after Timer.sleep(slept) returned _ {
-      may_be_short_rest(slept, sharing)
-        or any Clock.monotonic returned woke { latest - woke >= length }
+      slept < 1ms or any Clock.monotonic returned woke { latest - woke >= length }
     }
-}
-
-spec fn may_be_short_rest(length: Duration, sharing: Sharing) -> Bool {
-  length < 1ms and sharing.probe_share < 100
 }
 
 // Whether the clock has been seen to go back, or to run for 18,000 years.

@@ -152,7 +152,39 @@ test "rests of under 1 ms don't put off the pause, and longer ones do"
   expect sleeps.sorted() == List.filled(rests, rest) + List.filled(pauses, 1ms)
 }
 
-test "other short sleeps put off the pause, whatever the share"
+// Its replies take no time, so each sleep is the loop's own.
+type InstantBus { polls: Int, start: MonotonicTime, sent: List<Duration> = [] }
+
+fn InstantBus.new(polls: Int) -> InstantBus { InstantBus { polls, start: Clock.monotonic() } }
+
+InstantBus is Bus {
+  fn exchange(edit self, poll: Poll) -> Bus.exchange {
+    if @sent.size == @polls { return :stop }
+    @sent.push(Clock.monotonic() - @start)
+    :reported(Report { slave: poll.slave, ticket: poll.ticket, outcome: :reply })
+  }
+
+  fn health_changed(self, _slave: Size, _health: Health) {}
+}
+
+// A test's timer rounds each sleep up to a millisecond, so there are 100 polls between pauses.
+test "with a period of 0.5 ms, the loop pauses after each 100 ms" with Bus = InstantBus(250) {
+  sim.set_max_delay(0ms)
+  run([SlaveConfig { ..meter, period: 500us }], probing)
+  expect Bus.sent == List.filled_by(250, index => (index + index / 100) * 1ms)
+  stretch = List.filled(100, 500us) + [1ms]
+  expect Timer.sleep.calls.map(call => call.args.time) == stretch + stretch + List.filled(50, 500us)
+}
+
+test "with a period of 5 ms, or of just 1 ms, the loop never pauses" with Bus = InstantBus(250) {
+  sim.set_max_delay(0ms)
+  period = each(5ms, 1ms)
+  run([SlaveConfig { ..meter, period }], probing)
+  expect Bus.sent == List.filled_by(250, index => index * period)
+  expect Timer.sleep.calls.map(call => call.args.time) == List.filled(250, period)
+}
+
+test "other short sleeps don't put off the pause either, whatever the share"
     with Bus = FakeBus(List.filled(100, :reply)) {
   sim.set_max_delay(0ms)
   run_with_sharing([SlaveConfig { ..meter, period: 3ms - 1us }], probing, Sharing {
@@ -161,4 +193,10 @@ test "other short sleeps put off the pause, whatever the share"
   })
 
   expect Bus.sent == List.filled_by(100, index => (0, index * 3))
+
+  // Each wait is 1 µs shorter than the last. The pauses at 101 and 203 take the place of two.
+  sleeps = Timer.sleep.calls.map(call => call.args.time).filter(length => length != 2ms)
+  expect sleeps == List.filled_by(100, index => {
+    if index is 33 | 67 { 1ms } else { 999us - index * 1us }
+  })
 }

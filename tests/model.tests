@@ -224,12 +224,12 @@ test "run agrees with the model" (
     // turn.
     (_, ready_at) = model.next(free_at + pause)
     var start = ready_at.round_up(1ms)
-    is_short_rest = ready_at == model.rest_ends and 0s < ready_at - (free_at + pause) < 1ms
+    is_short_sleep = 0s < ready_at - (free_at + pause) < 1ms
     if pause > 0s { woke_at = free_at + pause }
-    if is_short_rest and start - woke_at >= 100ms {
+    if is_short_sleep and start - woke_at >= 100ms {
       start += 1ms
       woke_at = start
-    } else if start > free_at and not is_short_rest {
+    } else if start > free_at and not is_short_sleep {
       woke_at = start
     }
 

@@ -299,6 +299,40 @@ fn the_future_can_be_dropped_however_short_or_long_the_rests_are() {
     }
 }
 
+#[test]
+fn the_future_can_be_dropped_however_short_the_probe_interval_is() {
+    for interval in [1, 2, 10, 999].map(Micros) {
+        let slaves = [SlaveConfig {
+            retries: 1,
+            ..SLAVES[0]
+        }];
+        let probing = Probing {
+            interval,
+            ..PROBING
+        };
+        let bus = ScriptedBus {
+            answer: |poll| {
+                assert!(poll.ticket < 400, "run never gave the thread back");
+                sleep(Duration::from_millis(5));
+                timeout(poll.slave, poll.ticket)
+            },
+            sent: RefCell::default(),
+        };
+        let mut running = Box::pin(run(&slaves, &probing, &bus));
+        while bus.sent.borrow().len() <= slaves.len() {
+            assert!(running
+                .as_mut()
+                .poll(&mut Context::from_waker(Waker::noop()))
+                .is_pending());
+        }
+
+        let sent = bus.sent.borrow().len();
+        drop(running);
+        sleep(Duration::from_millis(10));
+        assert_eq!(bus.sent.borrow().len(), sent);
+    }
+}
+
 /// Never finishes a poll, though it leaves the thread free for others.
 struct StuckBus {
     sent: Cell<usize>,
