@@ -71,15 +71,18 @@ pub unique type Scheduler {
   // Whether the settings leave the order to the due times alone.
   is_even: Bool,
   outstanding: Poll? = none,
+  // When the latest poll started.
+  started: Time = 0s,
   next_ticket: u64 = 0,
   // The ticket of every poll so far.
   tickets: ProofOnly<List<u64>> = proof_only([]),
-  // The time of the latest call that was accepted. While a poll is outstanding, that's its start.
+  // The time of the latest call that was accepted.
   internal readonly latest: Time = 0s,
 }
   claim @slaves.size > 0
   claim 0 <= @burst <= @burst_limit
   claim if @outstanding is some(poll) { poll.slave < @slaves.size }
+  claim @started <= @latest
   // With the whole bus for probes, nothing is ever held.
   claim if @probe_share == 100 { @rest_ends <= @latest }
   claim if @is_even {
@@ -194,6 +197,7 @@ export fn Scheduler.next_poll(edit self, now: Reading) -> Next fails Refusal {
   }
 
   claim if succeeds { @latest == now and identical(@slaves, old @slaves) }
+  claim if succeeds and result is :send(_) { @started == now }
   claim @burst_limit == old @burst_limit and @probe_share == old @probe_share
 
   // Each of the first 2^64 polls gets a new ticket, so a late report can't pass for a later poll's.
@@ -283,6 +287,7 @@ export fn Scheduler.next_poll(edit self, now: Reading) -> Next fails Refusal {
   is_probe = chosen.monitor.health is :dead
   poll = Poll { slave: index, ticket: @next_ticket, timeout: chosen.config.timeout, is_probe }
   @outstanding = poll
+  @started = now
   @next_ticket = @next_ticket +% 1  // No report is 2^64 polls late, so a ticket can be used again.
   @tickets = proof_only(@tickets + [poll.ticket])
   :send(poll)
@@ -369,12 +374,12 @@ export fn Scheduler.record(edit self, report: Report, now: Reading) -> Health? f
   // period.
   claim if succeeds {
     spec after = @slaves[report.slave]
-    after.due >= old @latest
+    after.due >= old @started
       and (after.monitor.health is :dead or after.due - now <= before.config.period)
   }
 
   claim if succeeds and report.outcome is :reply and @slaves[report.slave].monitor.health is :live {
-    @slaves[report.slave].due / before.config.period > old @latest / before.config.period
+    @slaves[report.slave].due / before.config.period > old @started / before.config.period
   }
 
   // **When it's next due.** After a reply, that's the first multiple of its period that's later
@@ -387,7 +392,7 @@ export fn Scheduler.record(edit self, report: Report, now: Reading) -> Health? f
     } else if report.outcome is :timeout {
       after.due == now
     } else {
-      after.due % period == 0s and after.due - period <= old @latest < after.due
+      after.due % period == 0s and after.due - period <= old @started < after.due
     }
   }
 
@@ -409,7 +414,7 @@ export fn Scheduler.record(edit self, report: Report, now: Reading) -> Health? f
 
   edit polled = @slaves[poll.slave]
   health_before = polled.monitor.health
-  polled.record(report.outcome, started: @latest, ended: now)
+  polled.record(report.outcome, started: @started, ended: now)
   if health_before is :dead and report.outcome is :timeout {
     @rest_ends = end_of_rest(max(@rest_ends, now), polled.config.timeout, @probe_share)
   }
