@@ -12,7 +12,7 @@ import ./health { Health, Outcome, final_run }
 import ./rest { end_of_rest, rest_earned }
 import ./slave { Slave }
 
-// A request for the gateway to send now.
+// A poll for the gateway to send now.
 pub data Poll {
   // The slave's position in the list that the scheduler was given.
   slave: Size,
@@ -59,6 +59,27 @@ Refusal is Shown {
   }
 }
 
+// Why a request for a reading can't be met. The request changes nothing.
+//
+// These aren't cases of Refusal, since a new one there would break a gateway's `match`.
+pub type RequestRefusal =
+  // The slave isn't on the bus.
+  | no_such_slave
+  // The time is negative, or earlier than one that the scheduler has already accepted.
+  | time_went_back
+  // The slave is dead, and can't be probed until the probe interval has passed.
+  | too_soon_to_probe
+
+RequestRefusal is Shown {
+  fn text(self) -> Text {
+    match self {
+      :no_such_slave => "the slave isn't on the bus"
+      :time_went_back => Refusal.time_went_back.text()
+      :too_soon_to_probe => "the slave is dead, and it's too soon to probe it again"
+    }
+  }
+}
+
 // The schedule of one bus. It's unique, since a copy could start a second poll.
 pub unique type Scheduler {
   internal readonly slaves: List<Slave>,
@@ -73,6 +94,8 @@ pub unique type Scheduler {
   outstanding: Poll? = none,
   // When the latest poll started.
   started: Time = 0s,
+  // Whether a reading of the outstanding poll's slave has been requested since that poll started.
+  is_requested_again: Bool = false,
   next_ticket: u64 = 0,
   // The ticket of every poll so far.
   tickets: ProofOnly<List<u64>> = proof_only([]),
@@ -83,6 +106,8 @@ pub unique type Scheduler {
   claim 0 <= @burst <= @burst_limit
   claim if @outstanding is some(poll) { poll.slave < @slaves.size }
   claim @started <= @latest
+  claim if @outstanding is some(poll) { @slaves[poll.slave].due <= @started }
+  claim if @is_requested_again { @outstanding is not none }
   // With the whole bus for probes, nothing is ever held.
   claim if @probe_share == 100 { @rest_ends <= @latest }
   claim if @is_even {
@@ -197,7 +222,7 @@ export fn Scheduler.next_poll(edit self, now: Reading) -> Next fails Refusal {
   }
 
   claim if succeeds { @latest == now and identical(@slaves, old @slaves) }
-  claim if succeeds and result is :send(_) { @started == now }
+  claim if succeeds and result is :send(_) { @started == now and not @is_requested_again }
   claim @burst_limit == old @burst_limit and @probe_share == old @probe_share
 
   // Each of the first 2^64 polls gets a new ticket, so a late report can't pass for a later poll's.
@@ -371,7 +396,7 @@ export fn Scheduler.record(edit self, report: Report, now: Reading) -> Health? f
 
   // **Fair turns.** The slave goes behind all of its group that were due before its poll started.
   // If it's live, it isn't put off for more than a period, and after a reply it rests until a later
-  // period.
+  // period, unless it has been requested again.
   claim if succeeds {
     spec after = @slaves[report.slave]
     after.due >= old @started
@@ -379,11 +404,12 @@ export fn Scheduler.record(edit self, report: Report, now: Reading) -> Health? f
   }
 
   claim if succeeds and report.outcome is :reply and @slaves[report.slave].monitor.health is :live {
-    @slaves[report.slave].due / before.config.period > old @started / before.config.period
+    old @is_requested_again
+      or @slaves[report.slave].due / before.config.period > old @started / before.config.period
   }
 
   // **When it's next due.** After a reply, that's the first multiple of its period that's later
-  // than the poll's start.
+  // than the poll's start. If it has been requested again and that's still to come, it's due now.
   claim if succeeds {
     spec after = @slaves[report.slave]
     spec period = before.config.period
@@ -391,9 +417,16 @@ export fn Scheduler.record(edit self, report: Report, now: Reading) -> Health? f
       after.due - now == before.probing.interval
     } else if report.outcome is :timeout {
       after.due == now
+    } else if old @is_requested_again and now / period == old @started / period {
+      after.due == now
     } else {
       after.due % period == 0s and after.due - period <= old @started < after.due
     }
+  }
+
+  // A request that came too late for this poll isn't lost.
+  claim if succeeds and old @is_requested_again and @slaves[report.slave].monitor.health is :live {
+    @slaves[report.slave].due <= now
   }
 
   // **Rests.** Only a probe that times out earns one.
@@ -415,13 +448,91 @@ export fn Scheduler.record(edit self, report: Report, now: Reading) -> Health? f
   edit polled = @slaves[poll.slave]
   health_before = polled.monitor.health
   polled.record(report.outcome, started: @started, ended: now)
+  if @is_requested_again { polled.bring_forward(now) }
   if health_before is :dead and report.outcome is :timeout {
     @rest_ends = end_of_rest(max(@rest_ends, now), polled.config.timeout, @probe_share)
   }
 
   @outstanding = none
+  @is_requested_again = false
   @latest = now
   if polled.monitor.health == health_before { none } else { polled.monitor.health }
+}
+
+// Asks for a fresh reading of a slave, which becomes due now unless it was due earlier. If its own
+// poll is outstanding, it's due again when that's reported. A dead slave is never probed early.
+export fn Scheduler.request_reading(edit self, slave: Int, now: Reading) fails RequestRefusal {
+  // **No heap.**
+  claim never allocates
+  claim never frees
+
+  spec before = (old @slaves)[slave]
+  spec is_being_polled = old @outstanding is some(poll) and poll.slave == slave
+
+  // **Slow probes.** Beside the gateway's mistakes, it only refuses what's sure to need an early
+  // probe.
+  claim if not (0 <= slave < (old @slaves).size) {
+    fails :no_such_slave
+  } else if now < old @latest {
+    fails :time_went_back
+  } else if before.monitor.health is :live {
+    succeeds
+  } else if is_being_polled {
+    spec may_recover =
+      final_run(before.monitor.history, :reply) + 1 == before.probing.replies_to_recover
+    if may_recover { succeeds } else { fails :too_soon_to_probe }
+  } else {
+    if now - before.last_ended >= before.probing.interval {
+      succeeds
+    } else {
+      fails :too_soon_to_probe
+    }
+  }
+
+  claim if fails { identical(self, old self) }
+
+  // Nothing changes but the time, when that slave is due, and whether it's wanted again.
+  claim if succeeds {
+    identical(self, Scheduler {
+      ..old self,
+      slaves: @slaves,
+      latest: now,
+      is_requested_again: old @is_requested_again or is_being_polled,
+    })
+  }
+
+  claim @slaves.size == (old @slaves).size
+  claim every index, other in @slaves { index == slave or identical(other, (old @slaves)[index]) }
+  claim if succeeds {
+    spec after = @slaves[slave]
+    after.due == min(before.due, now)
+      and after.config == before.config
+      and after.probing == before.probing
+      and after.is_urgent == before.is_urgent
+      and after.last_ended == before.last_ended
+      and identical(after.monitor, before.monitor)
+  }
+
+  // **Fair requests.** No slave is put off, and none that was already waiting loses its place.
+  claim every index, after in @slaves { after.due <= (old @slaves)[index].due }
+  claim every waiting in old @slaves {
+    every index, after in @slaves {
+      if waiting.due < now and waiting.due < (old @slaves)[index].due { waiting.due < after.due }
+    }
+  }
+
+  edit wanted = @slaves.get(slave) else fail :no_such_slave
+  if now < @latest { fail :time_went_back }
+
+  if @outstanding is some(poll) and poll.slave == slave {
+    if not wanted.monitor.is_live_after_reply() { fail :too_soon_to_probe }
+    @is_requested_again = true
+  } else {
+    if wanted.monitor.health is :dead and now < wanted.due { fail :too_soon_to_probe }
+    wanted.bring_forward(now)
+  }
+
+  @latest = now
 }
 
 // Returns a slave's health, or none if there's no such slave.

@@ -51,3 +51,8 @@ pub fn Slave.record(edit self, outcome: Outcome, started: Time, ended: Time) {
     (:live, :reply) => started.round_down(@config.period) + @config.period
   }
 }
+
+// Makes it due by `time`, unless it's dead. A probe is never brought forward.
+pub fn Slave.bring_forward(edit self, time: Time) {
+  if @monitor.health is :live { @due = min(@due, time) }
+}

@@ -1,0 +1,158 @@
+// Worked examples of requests for a reading.
+
+import ../config { Probing, Sharing, SlaveConfig }
+import ../fieldbus { Poll, Report, Scheduler, Upcoming }
+import ../health { Outcome }
+
+const usual = SlaveConfig { period: 1s, timeout: 10ms, retries: 3 }
+const probing = Probing { interval: 100ms, replies_to_recover: 2 }
+
+// Starts a poll, which has to be of this slave.
+fn start(edit scheduler: Scheduler, slave: Int, now: Duration) -> Poll {
+  :send(poll) = scheduler.next_poll(now) else panic("nothing is ready at {now}")
+  expect poll.slave == slave
+  poll
+}
+
+fn report(poll: Poll, outcome: Outcome) -> Report {
+  Report { slave: poll.slave, ticket: poll.ticket, outcome }
+}
+
+// The next polls have to be of these slaves, one after another from `now`. Each reply takes 1 ms.
+fn expect_polls(edit scheduler: Scheduler, slaves: [Int], now: Duration) {
+  for index, slave in slaves {
+    poll = start(edit scheduler, slave, now + index * 1ms)
+    _ = scheduler.record(report(poll, :reply), now + (index + 1) * 1ms)
+  }
+}
+
+// Three slaves, which were polled at 0, 1 and 2.
+fn after_first_round() -> Scheduler {
+  var scheduler = Scheduler(List.filled(3, usual), probing)
+  expect_polls(edit scheduler, [0, 1, 2], 0ms)
+  scheduler
+}
+
+test "a requested slave is polled at once, and then keeps to its period" {
+  var scheduler = after_first_round()
+  scheduler.request_reading(2, 400ms)
+  expect_polls(edit scheduler, [2], 400ms)
+  expect scheduler.next_poll(401ms) == :wait(Upcoming { slave: 0, due: 1s })
+  expect_polls(edit scheduler, [0, 1, 2], 1s)
+}
+
+test "one poll serves a slave's requests, in the place of the first" {
+  var scheduler = after_first_round()
+  scheduler.request_reading(2, 400ms)
+  scheduler.request_reading(1, 401ms)
+  scheduler.request_reading(2, 402ms)
+  expect_polls(edit scheduler, [2, 1], 403ms)
+  expect scheduler.next_poll(405ms) == :wait(Upcoming { slave: 0, due: 1s })
+}
+
+test "a poll that has started is too old to serve a request" {
+  var scheduler = Scheduler([usual], probing)
+  poll = start(edit scheduler, 0, 0ms)
+  scheduler.request_reading(0, each(2ms, 0ms, 5ms))
+  _ = scheduler.record(report(poll, :reply), 5ms)
+  expect_polls(edit scheduler, [0], 5ms)
+  expect scheduler.next_poll(6ms) == :wait(Upcoming { slave: 0, due: 1s })
+}
+
+test "a request during another slave's poll moves the clock, but not that poll's start" {
+  var scheduler = Scheduler([SlaveConfig { ..usual, period: 10ms }, usual], probing)
+  expect_polls(edit scheduler, [0, 1], 0ms)
+  poll = start(edit scheduler, 0, 10ms)
+  scheduler.request_reading(1, 22ms)
+  expect scheduler.record(report(poll, :reply), 21ms) fails :time_went_back
+  _ = scheduler.record(report(poll, :reply), 25ms)
+  expect_polls(edit scheduler, [0, 1], 25ms)
+}
+
+test "a requested slave takes its turn in its usual group" {
+  sharing = Sharing { urgent: [2], burst_limit: 2, probe_share: 100 }
+  var scheduler = Scheduler.with_sharing(List.filled(3, usual), probing, sharing)
+  expect_polls(edit scheduler, [2, 0, 1], 0ms)
+  scheduler.request_reading(0, 400ms)
+  scheduler.request_reading(2, 401ms)
+  expect_polls(edit scheduler, [2, 0], 401ms)
+}
+
+test "a requested poll that times out is retried" {
+  var scheduler = after_first_round()
+  scheduler.request_reading(1, 400ms)
+  _ = scheduler.record(report(start(edit scheduler, 1, 400ms), :timeout), 410ms)
+  expect_polls(edit scheduler, [1], 410ms)
+  expect scheduler.next_poll(411ms) == :wait(Upcoming { slave: 0, due: 1s })
+}
+
+test "a request for a slave that isn't on the bus, or in the past, changes nothing" {
+  var scheduler = after_first_round()
+  expect scheduler.request_reading(each(3, -1), 500ms) fails :no_such_slave
+  expect scheduler.request_reading(0, each(2ms, -1us)) fails :time_went_back
+  expect scheduler.next_poll(3ms) == :wait(Upcoming { slave: 0, due: 1s })
+}
+
+test "a slave that's requested during its poll goes behind one that fell due before the report" {
+  var scheduler = Scheduler([usual, SlaveConfig { ..usual, period: 403ms }], probing)
+  expect_polls(edit scheduler, [0, 1], 0ms)
+  scheduler.request_reading(0, 400ms)
+  poll = start(edit scheduler, 0, 400ms)
+  scheduler.request_reading(0, 402ms)
+  _ = scheduler.record(report(poll, each(Outcome.all)), 405ms)
+  expect_polls(edit scheduler, [1, 0], 405ms)
+}
+
+test "a request during a slave's poll doesn't put off a period that began before the report" {
+  var scheduler = Scheduler([SlaveConfig { ..usual, period: 10ms }, usual], probing)
+  expect_polls(edit scheduler, [0, 1], 0ms)
+  poll = start(edit scheduler, 0, 10ms)
+  scheduler.request_reading(1, 22ms)
+  scheduler.request_reading(0, 23ms)
+  _ = scheduler.record(report(poll, :reply), 25ms)
+  expect_polls(edit scheduler, [0, 1], 25ms)
+}
+
+const frail = SlaveConfig { ..usual, retries: 1 }
+
+test "a slave that dies during a request isn't probed early, and nor is one that's dead" {
+  var scheduler = Scheduler([frail], probing)
+  poll = start(edit scheduler, 0, 0ms)
+  scheduler.request_reading(0, 5ms)
+  expect scheduler.record(report(poll, :timeout), 10ms) == :dead
+  expect scheduler.request_reading(0, each(10ms, 110ms - 1us)) fails :too_soon_to_probe
+  expect scheduler.next_poll(10ms) == :wait(Upcoming { slave: 0, due: 110ms })
+
+  scheduler.request_reading(0, 110ms)
+  expect start(edit scheduler, 0, 110ms).is_probe
+}
+
+test "a request during a probe is only taken if a reply would bring the slave back" {
+  var scheduler = Scheduler([frail], probing)
+  _ = scheduler.record(report(start(edit scheduler, 0, 0ms), :timeout), 10ms)
+  first = start(edit scheduler, 0, 110ms)
+  expect scheduler.request_reading(0, 115ms) fails :too_soon_to_probe
+  _ = scheduler.record(report(first, :reply), 111ms)
+  expect scheduler.request_reading(0, 150ms) fails :too_soon_to_probe
+
+  second = start(edit scheduler, 0, 211ms)
+  scheduler.request_reading(0, 212ms)
+  outcome = each(Outcome.all)
+  _ = scheduler.record(report(second, outcome), 215ms)
+  if outcome is :reply {
+    expect not start(edit scheduler, 0, 215ms).is_probe
+  } else {
+    expect scheduler.next_poll(215ms) == :wait(Upcoming { slave: 0, due: 315ms })
+  }
+}
+
+test "a request doesn't cut a rest short" {
+  sharing = Sharing { urgent: [], burst_limit: 1, probe_share: 5 }
+  var scheduler = Scheduler.with_sharing([frail], probing, sharing)
+  for now in [0ms, 110ms] {
+    _ = scheduler.record(report(start(edit scheduler, 0, now), :timeout), now + 10ms)
+  }
+
+  scheduler.request_reading(0, 250ms)
+  expect scheduler.next_poll(250ms) == :wait(Upcoming { slave: 0, due: 310ms })
+}
