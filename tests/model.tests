@@ -1,10 +1,10 @@
-// Compares the scheduler and `run` with a plain model, which keeps a log of the polls and works out
-// the rest from that each time.
+// Compares the scheduler and `run` with a plain model, which keeps logs of the polls and requests,
+// and works out the rest from those each time.
 
 import sim
 import ../config { Percent, Probing, Sharing, SlaveConfig }
 import ../health { Health, Outcome }
-import ../fieldbus { Poll, Report, Scheduler, Upcoming }
+import ../fieldbus { Poll, Report, RequestRefusal, Scheduler, Upcoming }
 import ../fieldbus_loop { Bus, run, run_with_sharing }
 
 // Times are a few milliseconds, so that ties and overloads are common.
@@ -14,12 +14,20 @@ data Settings { burst_limit: Small, share: Percent }
 data Turn { pause: Small?, length: Small?, outcome: Outcome, is_misreported: Bool, sleeps: Bool }
 data Logged { slave: Int, started: Duration, ended: Duration, outcome: Outcome }
 
+// It may be for a slave that isn't on the bus.
+type Position = Int where 0 <= it <= 4
+data Wish { slave: Position, delay: Small? }
+data Wishes { before_poll: [Wish?; 2], during_poll: [Wish?; 2] }
+data Request { slave: Int, at: Duration, polls_started: Int }
+
 data Model {
   devices: List<Device>,
   interval: Int,
   to_recover: Int,
   settings: Settings?,
+  period_unit: Duration = 1ms,
   log: List<Logged> = [],
+  requests: List<Request> = [],
   // The urgent polls that started while another was ready, since the other group's last poll.
   passed: Int = 0,
   rest_ends: Duration = 0s,
@@ -39,7 +47,7 @@ fn Model.new(
 
 fn Model.slaves(self) -> List<SlaveConfig> {
   @devices.map(each => SlaveConfig {
-    period: each.period * 1ms,
+    period: each.period * @period_unit,
     timeout: each.timeout * 1ms,
     retries: each.retries,
   })
@@ -72,14 +80,40 @@ fn Model.health(self, slave: Int) -> Health {
   health
 }
 
-fn Model.due(self, slave: Int) -> Duration {
+fn Model.usual_due(self, slave: Int) -> Duration {
   last = @log.last_where(poll => poll.slave == slave) else return 0s
   if @health(slave) is :dead { return last.ended + @interval * 1ms }
   if last.outcome is :timeout { return last.ended }
 
   var due = 0s
-  while due <= last.started { due += @devices[slave].period * 1ms }
+  while due <= last.started { due += @devices[slave].period * @period_unit }
   due
+}
+
+// A request counts until a later poll of its slave starts, but not before an earlier one has ended.
+fn Model.due(self, slave: Int) -> Duration {
+  var due = @usual_due(slave)
+  last = @log.find_last_where(poll => poll.slave == slave) else return due
+  for request in @requests {
+    if request.slave == slave and request.polls_started > last and @health(slave) is :live {
+      due = min(due, max(request.at, @log[last].ended))
+    }
+  }
+
+  due
+}
+
+fn Model.refusal(self, slave: Int, now: Duration, outstanding: Int?) -> RequestRefusal? {
+  if slave >= @devices.size { return :no_such_slave }
+
+  // Could it be polled without an early probe, at best?
+  var best = copy self
+  if slave == outstanding {
+    best.log.push(Logged { slave, started: now, ended: now, outcome: :reply })
+  }
+
+  if best.health(slave) is :dead and now < best.usual_due(slave) { return :too_soon_to_probe }
+  none
 }
 
 fn Model.is_urgent(self, slave: Int) -> Bool {
@@ -134,21 +168,44 @@ fn Model.add(edit self, poll: Logged) {
   @log.push(poll)
 }
 
-test "the scheduler agrees with the model" (
-  first: Device,
-  others: [Device?; 3],
-  interval: Small,
-  to_recover: Small,
-  settings: Settings?,
-  turns: [Turn; 60],
-) {
-  var model = Model(first, others, interval, to_recover, settings), now = 0s
+// Makes each request after its delay, and returns those that were taken.
+fn make_requests(
+  edit scheduler: Scheduler,
+  model: Model,
+  wishes: [Wish?],
+  outstanding: Int?,
+  edit now: Duration,
+) -> List<Request> {
+  var taken = List<Request>()
+  polls_started = model.log.size + if outstanding is none { 0 } else { 1 }
+  for wish in wishes.filter_map(wish => wish) {
+    at = now + (wish.delay else 0) * 1ms
+    if model.refusal(wish.slave, at, outstanding) is some(reason) {
+      expect scheduler.request_reading(wish.slave, at) fails refusal and refusal == reason
+      continue
+    }
+
+    scheduler.request_reading(wish.slave, at)
+    expect scheduler.request_reading(wish.slave, at - 1us) fails :time_went_back
+    taken.push(Request { slave: wish.slave, at, polls_started })
+    now = at
+  }
+
+  taken
+}
+
+fn compare(take model: Model, turns: [(Turn, Wishes?)]) {
+  var now = 0s
   var scheduler = match model.sharing() {
     some(sharing) => Scheduler.with_sharing(model.slaves(), model.probing(), sharing)
     none => Scheduler(model.slaves(), model.probing())
   }
 
-  for turn in turns {
+  for (turn, wishes) in turns {
+    if wishes is some(made) {
+      model.requests += make_requests(edit scheduler, model, made.before_poll, none, edit now)
+    }
+
     now += (turn.pause else 0) * 1ms
     (slave, due) = model.next(now)
     if now < due {
@@ -162,6 +219,11 @@ test "the scheduler agrees with the model" (
     expect poll.slave == slave and poll.is_probe == (health_before is :dead)
 
     started = now
+    during = match wishes {
+      some(made) => make_requests(edit scheduler, model, made.during_poll, slave, edit now)
+      none => List<Request>()
+    }
+
     now += (turn.length else 0) * 1ms
     report = Report { slave, ticket: poll.ticket, outcome: turn.outcome }
     if turn.is_misreported {
@@ -172,10 +234,38 @@ test "the scheduler agrees with the model" (
 
     change = scheduler.record(report, now)
     model.add(Logged { slave, started, ended: now, outcome: turn.outcome })
+    model.requests += during
     health = model.health(slave)
     expect if health == health_before { change is none } else { change == health }
     for other in 0..model.devices.size { expect scheduler.health(other) == model.health(other) }
   }
+}
+
+test "the scheduler agrees with the model" (
+  first: Device,
+  others: [Device?; 3],
+  interval: Small,
+  to_recover: Small,
+  settings: Settings?,
+  turns: [Turn; 60],
+) {
+  model = Model(first, others, interval, to_recover, settings)
+  compare(model, turns.map(turn => (turn, none)))
+}
+
+test "the scheduler agrees with the model when readings are requested" (
+  first: Device,
+  others: [Device?; 3],
+  interval: Small,
+  to_recover: Small,
+  settings: Settings?,
+  slowness: Small,
+  turns: [(Turn, Wishes?); 40],
+) {
+  // A request only matters if its slave isn't due already, so these periods may be longer.
+  var model = Model(first, others, interval, to_recover, settings)
+  model.period_unit = slowness * slowness * 1ms
+  compare(model, turns)
 }
 
 data Answer { length: Small?, outcome: Outcome }
