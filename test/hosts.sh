@@ -6,7 +6,7 @@ stet release --lib rust fieldbus.stet -o dist/fieldbus
 stet release --lib rust fieldbus_loop.stet -o dist/fieldbus_loop
 
 # Only a lent call is sure to stay off the heap on its way through the binding.
-for call in next_poll record; do
+for call in next_poll record request_reading; do
   grep -q "lending of Scheduler.$call" dist/fieldbus/stet_interface.txt
 done
 

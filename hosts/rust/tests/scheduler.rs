@@ -3,7 +3,7 @@ mod heap;
 use std::{fmt::Debug, sync::Mutex, thread};
 use stet_fieldbus::stet::{Error, ErrorKind, Micros};
 use stet_fieldbus::{
-    Next, Outcome, Poll, Probing, Refusal, Report, Scheduler, Sharing, SlaveConfig,
+    Next, Outcome, Poll, Probing, Refusal, Report, RequestRefusal, Scheduler, Sharing, SlaveConfig,
 };
 
 const SLAVES: [SlaveConfig; 3] = [SlaveConfig {
@@ -24,7 +24,7 @@ const LAST_SLAVE: usize = 1 << 56;
 
 /// Returns the reason that a call was refused, which mustn't have used the heap.
 #[track_caller]
-fn refusal<T: Debug>(call: impl FnOnce() -> Result<T, Error<Refusal>>) -> Refusal {
+fn refusal<T: Debug, R: Debug>(call: impl FnOnce() -> Result<T, Error<R>>) -> R {
     match heap::watch(call) {
         (Err(Error::Failed(refusal)), false) => refusal,
         (answer, used_heap) => panic!("{answer:?}, used the heap: {used_heap}"),
@@ -161,7 +161,7 @@ fn a_rest_thats_too_long_for_the_clock_ends_when_it_does() {
 /// The binding itself rejects these, and allocates its error's message. See README.md.
 #[test]
 fn an_argument_beyond_the_bindings_range_leaves_the_scheduler_usable() {
-    fn is_rejected<T>(answer: Result<T, Error<Refusal>>) -> bool {
+    fn is_rejected<T, R>(answer: Result<T, Error<R>>) -> bool {
         matches!(answer, Err(Error::Call(error)) if error.kind == ErrorKind::InvalidArgument)
     }
 
@@ -169,6 +169,7 @@ fn an_argument_beyond_the_bindings_range_leaves_the_scheduler_usable() {
     let times = [i64::MIN, EARLIEST.0 - 1, END_OF_TIME.0 + 1, i64::MAX].map(Micros);
     for time in times {
         assert!(is_rejected(scheduler.next_poll(time)));
+        assert!(is_rejected(scheduler.request_reading(0, time)));
     }
 
     let reply = report(&start(&mut scheduler, Micros(0)), Outcome::Reply);
@@ -295,5 +296,80 @@ fn a_negative_time_is_refused_without_the_heap() {
         let refused = refusal(|| scheduler.record(&reply, time));
         assert_eq!(refused, Refusal::TimeWentBack);
         assert_eq!(scheduler.record(&reply, Micros(0)).unwrap(), None);
+    }
+}
+
+#[test]
+fn a_new_threads_requests_never_use_the_heap() {
+    let mut scheduler = Scheduler::new(&SLAVES[..1], &PROBING).unwrap();
+    let mut read_on_request = move || {
+        for ms in 0..1_000 {
+            // The second poll is for the request that came during the first.
+            let now = Micros::from_millis(ms);
+            scheduler.request_reading(0, now).unwrap();
+            let first = report(&start(&mut scheduler, now), Outcome::Reply);
+            scheduler.request_reading(0, now).unwrap();
+            scheduler.record(&first, now).unwrap();
+            let second = report(&start(&mut scheduler, now), Outcome::Reply);
+            scheduler.record(&second, now).unwrap();
+            assert!(matches!(scheduler.next_poll(now), Ok(Next::Wait(_))));
+        }
+    };
+    let bus_thread = thread::spawn(move || heap::watch(&mut read_on_request));
+    assert_eq!(bus_thread.join().unwrap(), ((), false));
+}
+
+#[test]
+fn no_refused_request_uses_the_heap() {
+    let mut scheduler = Scheduler::new(&SLAVES[..1], &PROBING).unwrap();
+    let now = Micros::from_millis(10);
+    for _ in 0..SLAVES[0].retries {
+        let timeout = report(&start(&mut scheduler, now), Outcome::Timeout);
+        scheduler.record(&timeout, now).unwrap();
+    }
+
+    for slave in [i64::MIN, -1, 1, i64::MAX] {
+        let refused = refusal(|| scheduler.request_reading(slave, END_OF_TIME));
+        assert_eq!(refused, RequestRefusal::NoSuchSlave);
+    }
+    for time in [EARLIEST, Micros(-1), Micros(now.0 - 1)] {
+        let refused = refusal(|| scheduler.request_reading(0, time));
+        assert_eq!(refused, RequestRefusal::TimeWentBack);
+    }
+    let refused = refusal(|| scheduler.request_reading(0, now));
+    assert_eq!(refused, RequestRefusal::TooSoonToProbe);
+    scheduler.request_reading(0, END_OF_TIME).unwrap();
+}
+
+#[test]
+fn one_poll_serves_the_requests_of_several_threads() {
+    let mut scheduler = Scheduler::new(&SLAVES[..1], &PROBING).unwrap();
+    let now = Micros::from_millis(10);
+    let reply = report(&start(&mut scheduler, now), Outcome::Reply);
+
+    // Some requests may come before the report, and some after it.
+    let shared = Mutex::new(&mut scheduler);
+    thread::scope(|scope| {
+        for index in 0..8 {
+            scope.spawn(|| shared.lock().unwrap().request_reading(0, now).unwrap());
+            if index == 3 {
+                scope.spawn(|| shared.lock().unwrap().record(&reply, now).unwrap());
+            }
+        }
+    });
+
+    let reply = report(&start(&mut scheduler, now), Outcome::Reply);
+    scheduler.record(&reply, now).unwrap();
+    let next = scheduler.next_poll(now);
+    assert!(matches!(next, Ok(Next::Wait(next)) if next.due == SLAVES[0].period));
+}
+
+/// A new case would stop this from compiling, as it would a gateway that makes no requests.
+#[test]
+fn a_gateway_can_match_on_the_same_four_refusals() {
+    let mut scheduler = Scheduler::new(&SLAVES, &PROBING).unwrap();
+    match refusal(|| scheduler.next_poll(Micros(-1))) {
+        Refusal::TimeWentBack => {}
+        Refusal::BusBusy(_) | Refusal::WrongPoll(_) | Refusal::NothingOutstanding => panic!(),
     }
 }
