@@ -129,6 +129,9 @@ export fn run_with_sharing(slaves: [SlaveConfig], probing: Probing, sharing: Sha
       and its_sharing == sharing
   }
 
+  // It requests no readings, so a slave is only due by its settings and the reports.
+  claim never uses Scheduler.request_reading
+
   // The bus gets each poll that the scheduler chose, once.
   claim before Bus.exchange(poll) {
     last Scheduler.next_poll returned :send(chosen)
