@@ -38,3 +38,40 @@ All of it was from Rust, against release builds of both crates.
   about 100 ms and the poll in hand. Memory stayed flat over 22 million polls and 200,000 dropped futures.
 - Four loops at once, some with a slow `health_changed`, kept their probes apart. A future that moved
   between threads kept working, and so did a new `run` after a `Bus` had panicked.
+
+## 2027-01-07, at e87f3e6
+No new bug. The one above is still open, and its input still gives 304 ms.
+
+### For the owner to decide
+README.md gives the rule behind each of these, but not always how much it costs. The first two are on the
+bus above, with the cable cut at 10 s.
+- **A short glitch costs an urgent slave a minute.** Slave 0 is silent from 200 s to 201 s, and dies. It's
+  then held behind the 30 others, so it goes unread from 199.9 s to 261.2 s. With a share of 100, the gap
+  is 7.8 s. Should an urgent slave's probe wait for the rests that other slaves earned?
+- **A loose cable gets around the share.** If slaves 10 to 39 lose a fifth of their polls at random, and not
+  all, they seldom die. Their timeouts then take 66% of the bus, since only a probe earns a rest. The
+  urgent slaves go unread for up to 320 ms, which matters if the 300 ms is replaced by another figure.
+- **`run` skips readings at periods of 1 ms or less, on an idle bus.** With one slave and instant replies, it
+  made about 1,750 of 2,000 polls at 1 ms, and 1,830 of 4,000 at 0.5 ms. A loop like README.md's, with a
+  `Scheduler`, missed one at most. At 2 ms, `run` missed none. README.md says that a sleep may be rounded
+  up, but rule 5 in NOTES.md allows the loop no idle time except its pause.
+- **One request with a time in the future stops the whole bus until then.** During a poll at 0, a request
+  that gave the Unix time got `Ok`. The report at 1 ms then got `TimeWentBack`, and `next_poll` got `BusBusy`.
+  To go back to the true time takes a new `Scheduler`. The ticket does say that a request's time counts.
+
+### What was tried
+All of it was from Rust, against release builds, and mostly on the binding, where the proofs end.
+- An async `Bus` that answers at once, after yielding, or from another thread, in six loops at a time. In 27,000
+  runs and 1.2 million polls, with changing wakers and drops at random points, no wakeup was lost and no
+  polls overlapped. No probe was early, each death and recovery was told once, and nothing followed a drop.
+- `run` with periods from a day to 2^59 µs, which neither woke early nor spun in 0.4 s. It kept time with a
+  faked clock that crossed 2^31 and 2^32 µs and ms, while the wall clock jumped by hours, and under 5,000
+  signals a second. Beside 16 busy threads, it still gave the thread back.
+- Both crates in one program, `mlockall`, no free file descriptors, a `run` inside `exchange`, and a 3 MiB
+  buffer on `exchange`'s stack all worked. So did a new `run` after `fork`. One from before it ends with
+  `Aborted` in the child. With 24 KiB of stack or less, setting up a `Scheduler` gives `TooDeep`.
+- Choosing, recording, requesting and `health` made no system call in a million rounds. They stayed off the
+  heap with 100,000 slaves, on a 16 KiB stack, and while `run` was at work on another thread.
+- The cut cable with flapping slaves for an hour, with one long timeout, and mended again. With a request
+  before every poll, for one slave or for all, no slave was starved, and the dead were probed about every 60 s.
+- README.md's first two examples compile and run, given a slave 2 for the request. Its timings held here.
