@@ -69,6 +69,46 @@ test "a request during another slave's poll moves the clock, but not that poll's
   expect_polls(edit scheduler, [0, 1], 25ms)
 }
 
+test "a request that gives the calendar's time doesn't stop the bus" {
+  var scheduler = Scheduler(List.filled(3, usual), probing)
+  poll = start(edit scheduler, 0, 0ms)
+  slave = each(2, 0)
+  scheduler.request_reading(slave, 1_799_312_400_000ms)
+  _ = scheduler.record(report(poll, :reply), 1ms)
+  expect_polls(edit scheduler, [1, 2], 1ms)
+  if slave == 0 { expect_polls(edit scheduler, [0], 3ms) }
+  expect scheduler.next_poll(4ms) == :wait(Upcoming { slave: 0, due: 1s })
+}
+
+test "requests may give their times in any order, and each slave waits for its own" {
+  var scheduler = after_first_round()
+  scheduler.request_reading(2, 600ms)
+  scheduler.request_reading(1, 500ms)
+  expect scheduler.request_reading(0, 2ms) fails :time_went_back
+  expect scheduler.next_poll(400ms) == :wait(Upcoming { slave: 1, due: 500ms })
+  expect_polls(edit scheduler, [1], 500ms)
+  expect scheduler.next_poll(501ms) == :wait(Upcoming { slave: 2, due: 600ms })
+  expect_polls(edit scheduler, [2], 600ms)
+  expect scheduler.next_poll(601ms) == :wait(Upcoming { slave: 0, due: 1s })
+}
+
+test "one poll serves a request whose time is still to come" {
+  var scheduler = after_first_round()
+  scheduler.request_reading(1, 600ms)
+  scheduler.request_reading(1, 500ms)
+  expect_polls(edit scheduler, [1], 500ms)
+  expect scheduler.next_poll(501ms) == :wait(Upcoming { slave: 0, due: 1s })
+}
+
+test "a report may be earlier than a request that came before it" {
+  var scheduler = Scheduler([SlaveConfig { ..usual, period: 10ms }, usual], probing)
+  expect_polls(edit scheduler, [0, 1], 0ms)
+  poll = start(edit scheduler, 0, 10ms)
+  scheduler.request_reading(1, 22ms)
+  _ = scheduler.record(report(poll, :reply), 21ms)
+  expect_polls(edit scheduler, [0, 1], 21ms)
+}
+
 test "a requested slave takes its turn in its usual group" {
   sharing = Sharing { urgent: [2], burst_limit: 2, probe_share: 100 }
   var scheduler = Scheduler.with_sharing(List.filled(3, usual), probing, sharing)
