@@ -116,6 +116,8 @@ pub unique type Scheduler {
   claim if @tickets.size < 1 << 64 {
     @next_ticket == @tickets.size and every ticket in @tickets { ticket < @next_ticket }
   }
+  // **One clock.** No other call can make a later one's time count as having gone back.
+  claim every method except [next_poll, record] { @latest == old @latest }
 
 // Sets up all of the tables, with no urgent slave and no rests. Every slave starts live, and is due
 // at time 0.
