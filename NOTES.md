@@ -26,6 +26,7 @@ They hold with any settings, of a `Scheduler` and in the loop. Here `run` means 
    held by one. A slave is *ready* when it's due and isn't held.
 9. **Fair requests.** Requests, however many, never make a slave due later, or put it ahead of a ready
    slave of its group that was due earlier.
+10. **One clock.** No request makes a later call's time count as having gone back.
 
 ## Other rules
 - The retry count includes the first try: with `retries` of 3, the third timeout in a row kills the slave.
@@ -51,18 +52,19 @@ They hold with any settings, of a `Scheduler` and in the loop. Here `run` means 
   at setup. A slave that's named urgent twice is just urgent. A gateway that gives no settings has no
   urgent slave and a share of 100, so nothing is ever held or goes ahead.
 - A request makes its slave due at the request's time, unless it was due earlier. The slave keeps its
-  group. One poll serves all of the requests that were made before it started, and is like any other.
+  group. One poll serves all of the requests that were made before it started, whatever their times, and
+  is like any other.
 - A request during the slave's own poll makes it due at the time of the report, and not of the request,
   unless its period makes it due earlier. If the report leaves it dead, the next probe serves the request.
 - A request for a dead slave is taken if its probe is already due, though a rest still holds it. During
   its probe, one is taken if a reply would bring it back. Any other is refused, as too soon to probe.
 - A request is refused if its slave isn't on the bus, else if its time has gone back, and else if it's too
-  soon to probe. The time of one that's taken counts as accepted. `run` takes no requests.
+  soon to probe. `run` takes no requests.
 - Whether a sleep puts off the pause goes by the length that `run` asked for, however late it wakes.
 - The gateway judges each poll. A garbled reply is reported as a timeout, and the scheduler takes a
   report however early or late it comes. Until it comes, the bus stays busy.
-- A time that's negative, or earlier than the last one accepted, is refused as having gone back. A bus
-  with no slaves is refused too.
+- A time that's negative, or earlier than the last one accepted, is refused as having gone back. Only the
+  times of choosing and recording count as accepted. A bus with no slaves is refused too.
 - A restart remembers nothing. Each new `Scheduler` and each call of `run` starts at time 0, with every
   slave live, no rest, and tickets from 0.
 - `run` ends at the first answer that isn't a report on the poll that was sent, and at any error from

@@ -45,7 +45,7 @@ pub type Refusal =
   | wrong_poll(Poll)
   // There's no poll to report on.
   | nothing_outstanding
-  // The time is negative, or earlier than one that the scheduler has already accepted.
+  // The time is negative, or earlier than one that `next_poll` or `record` has accepted.
   | time_went_back
 
 Refusal is Shown {
@@ -65,7 +65,7 @@ Refusal is Shown {
 pub type RequestRefusal =
   // The slave isn't on the bus.
   | no_such_slave
-  // The time is negative, or earlier than one that the scheduler has already accepted.
+  // The time is negative, or earlier than one that `next_poll` or `record` has accepted.
   | time_went_back
   // The slave is dead, and can't be probed until the probe interval has passed.
   | too_soon_to_probe
@@ -99,7 +99,7 @@ pub unique type Scheduler {
   next_ticket: u64 = 0,
   // The ticket of every poll so far.
   tickets: ProofOnly<List<u64>> = proof_only([]),
-  // The time of the latest call that was accepted.
+  // The latest time that `next_poll` or `record` has accepted.
   internal readonly latest: Time = 0s,
 }
   claim @slaves.size > 0
@@ -461,8 +461,8 @@ export fn Scheduler.record(edit self, report: Report, now: Reading) -> Health? f
   if polled.monitor.health == health_before { none } else { polled.monitor.health }
 }
 
-// Asks for a fresh reading of a slave, which becomes due now unless it was due earlier. If its own
-// poll is outstanding, it's due again when that's reported. A dead slave is never probed early.
+// Asks for a fresh reading of a slave, which becomes due at `now` unless it was due earlier. If its
+// own poll is outstanding, it's due again when that's reported. A dead slave is never probed early.
 export fn Scheduler.request_reading(edit self, slave: Int, now: Reading) fails RequestRefusal {
   // **No heap.**
   claim never allocates
@@ -493,12 +493,11 @@ export fn Scheduler.request_reading(edit self, slave: Int, now: Reading) fails R
 
   claim if fails { identical(self, old self) }
 
-  // Nothing changes but the time, when that slave is due, and whether it's wanted again.
+  // Nothing changes but when that slave is due, and whether it's wanted again.
   claim if succeeds {
     identical(self, Scheduler {
       ..old self,
       slaves: @slaves,
-      latest: now,
       is_requested_again: old @is_requested_again or is_being_polled,
     })
   }
@@ -533,8 +532,6 @@ export fn Scheduler.request_reading(edit self, slave: Int, now: Reading) fails R
     if wanted.monitor.health is :dead and now < wanted.due { fail :too_soon_to_probe }
     wanted.bring_forward(now)
   }
-
-  @latest = now
 }
 
 // Returns a slave's health, or none if there's no such slave.

@@ -16,9 +16,12 @@ data Logged { slave: Int, started: Duration, ended: Duration, outcome: Outcome }
 
 // It may be for a slave that isn't on the bus.
 type Position = Int where 0 <= it <= 4
-data Wish { slave: Position, delay: Small? }
+
+// How far a request's time is from the gateway's clock.
+type Skew = exact | ahead(Small) | behind(Small) | calendar
+data Wish { slave: Position, delay: Small?, skew: Skew }
 data Wishes { before_poll: [Wish?; 2], during_poll: [Wish?; 2] }
-data Request { slave: Int, at: Duration, polls_started: Int }
+data Request { slave: Int, at: Duration, polls_started: Int, is_during_own_poll: Bool }
 
 data Model {
   devices: List<Device>,
@@ -31,6 +34,8 @@ data Model {
   // The urgent polls that started while another was ready, since the other group's last poll.
   passed: Int = 0,
   rest_ends: Duration = 0s,
+  // The latest time of choosing or recording.
+  accepted: Duration = 0s,
 }
 
 fn Model.new(
@@ -90,13 +95,14 @@ fn Model.usual_due(self, slave: Int) -> Duration {
   due
 }
 
-// A request counts until a later poll of its slave starts, but not before an earlier one has ended.
+// A request counts until a later poll of its slave starts, whatever its time. One that came during
+// the slave's own poll counts from the report.
 fn Model.due(self, slave: Int) -> Duration {
   var due = @usual_due(slave)
   last = @log.find_last_where(poll => poll.slave == slave) else return due
   for request in @requests {
     if request.slave == slave and request.polls_started > last and @health(slave) is :live {
-      due = min(due, max(request.at, @log[last].ended))
+      due = min(due, if request.is_during_own_poll { @log[last].ended } else { request.at })
     }
   }
 
@@ -105,6 +111,7 @@ fn Model.due(self, slave: Int) -> Duration {
 
 fn Model.refusal(self, slave: Int, now: Duration, outstanding: Int?) -> RequestRefusal? {
   if slave >= @devices.size { return :no_such_slave }
+  if now < @accepted { return :time_went_back }
 
   // Could it be polled without an early probe, at best?
   var best = copy self
@@ -179,16 +186,23 @@ fn make_requests(
   var taken = List<Request>()
   polls_started = model.log.size + if outstanding is none { 0 } else { 1 }
   for wish in wishes.filter_map(wish => wish) {
-    at = now + (wish.delay else 0) * 1ms
+    now += (wish.delay else 0) * 1ms
+    at = match wish.skew {
+      :exact => now
+      :ahead(error) => now + error * error * 1ms
+      :behind(error) => now - error * 1ms
+      :calendar => now + 1_799_312_400s
+    }
+
     if model.refusal(wish.slave, at, outstanding) is some(reason) {
       expect scheduler.request_reading(wish.slave, at) fails refusal and refusal == reason
       continue
     }
 
     scheduler.request_reading(wish.slave, at)
-    expect scheduler.request_reading(wish.slave, at - 1us) fails :time_went_back
-    taken.push(Request { slave: wish.slave, at, polls_started })
-    now = at
+    expect scheduler.request_reading(wish.slave, model.accepted - 1us) fails :time_went_back
+    is_during_own_poll = wish.slave == outstanding
+    taken.push(Request { slave: wish.slave, at, polls_started, is_during_own_poll })
   }
 
   taken
@@ -207,6 +221,7 @@ fn compare(take model: Model, turns: [(Turn, Wishes?)]) {
     }
 
     now += (turn.pause else 0) * 1ms
+    model.accepted = now
     (slave, due) = model.next(now)
     if now < due {
       expect scheduler.next_poll(now) == :wait(Upcoming { slave, due })
@@ -234,6 +249,7 @@ fn compare(take model: Model, turns: [(Turn, Wishes?)]) {
 
     change = scheduler.record(report, now)
     model.add(Logged { slave, started, ended: now, outcome: turn.outcome })
+    model.accepted = now
     model.requests += during
     health = model.health(slave)
     expect if health == health_before { change is none } else { change == health }

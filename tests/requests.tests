@@ -59,12 +59,11 @@ test "a poll that has started is too old to serve a request" {
   expect scheduler.next_poll(6ms) == :wait(Upcoming { slave: 0, due: 1s })
 }
 
-test "a request during another slave's poll moves the clock, but not that poll's start" {
+test "a request during another slave's poll doesn't move that poll's start" {
   var scheduler = Scheduler([SlaveConfig { ..usual, period: 10ms }, usual], probing)
   expect_polls(edit scheduler, [0, 1], 0ms)
   poll = start(edit scheduler, 0, 10ms)
   scheduler.request_reading(1, 22ms)
-  expect scheduler.record(report(poll, :reply), 21ms) fails :time_went_back
   _ = scheduler.record(report(poll, :reply), 25ms)
   expect_polls(edit scheduler, [0, 1], 25ms)
 }

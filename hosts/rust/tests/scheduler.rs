@@ -342,6 +342,19 @@ fn no_refused_request_uses_the_heap() {
 }
 
 #[test]
+fn polling_goes_on_after_a_request_at_the_end_of_time() {
+    let mut scheduler = Scheduler::new(&SLAVES, &PROBING).unwrap();
+    for slave in 0..SLAVES.len() {
+        let now = Micros::from_millis(slave as i64);
+        let poll = start(&mut scheduler, now);
+        assert_eq!(poll.slave, slave);
+        scheduler.request_reading(2, END_OF_TIME).unwrap();
+        let reply = report(&poll, Outcome::Reply);
+        scheduler.record(&reply, now).unwrap();
+    }
+}
+
+#[test]
 fn one_poll_serves_the_requests_of_several_threads() {
     let mut scheduler = Scheduler::new(&SLAVES[..1], &PROBING).unwrap();
     let now = Micros::from_millis(10);
