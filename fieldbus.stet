@@ -92,21 +92,19 @@ pub unique type Scheduler {
   // Whether the settings leave the order to the due times alone.
   is_even: Bool,
   outstanding: Poll? = none,
-  // When the latest poll started.
-  started: Time = 0s,
   // Whether a reading of the outstanding poll's slave has been requested since that poll started.
   is_requested_again: Bool = false,
   next_ticket: u64 = 0,
   // The ticket of every poll so far.
   tickets: ProofOnly<List<u64>> = proof_only([]),
-  // The latest time that `next_poll` or `record` has accepted.
+  // The latest time that `next_poll` or `record` has accepted. While a poll is outstanding, that's
+  // its start.
   internal readonly latest: Time = 0s,
 }
   claim @slaves.size > 0
   claim 0 <= @burst <= @burst_limit
   claim if @outstanding is some(poll) { poll.slave < @slaves.size }
-  claim @started <= @latest
-  claim if @outstanding is some(poll) { @slaves[poll.slave].due <= @started }
+  claim if @outstanding is some(poll) { @slaves[poll.slave].due <= @latest }
   claim if @is_requested_again { @outstanding is not none }
   // With the whole bus for probes, nothing is ever held.
   claim if @probe_share == 100 { @rest_ends <= @latest }
@@ -224,7 +222,7 @@ export fn Scheduler.next_poll(edit self, now: Reading) -> Next fails Refusal {
   }
 
   claim if succeeds { @latest == now and identical(@slaves, old @slaves) }
-  claim if succeeds and result is :send(_) { @started == now and not @is_requested_again }
+  claim if succeeds and result is :send(_) { not @is_requested_again }
   claim @burst_limit == old @burst_limit and @probe_share == old @probe_share
 
   // Each of the first 2^64 polls gets a new ticket, so a late report can't pass for a later poll's.
@@ -314,7 +312,6 @@ export fn Scheduler.next_poll(edit self, now: Reading) -> Next fails Refusal {
   is_probe = chosen.monitor.health is :dead
   poll = Poll { slave: index, ticket: @next_ticket, timeout: chosen.config.timeout, is_probe }
   @outstanding = poll
-  @started = now
   @next_ticket = @next_ticket +% 1  // No report is 2^64 polls late, so a ticket can be used again.
   @tickets = proof_only(@tickets + [poll.ticket])
   :send(poll)
@@ -401,13 +398,13 @@ export fn Scheduler.record(edit self, report: Report, now: Reading) -> Health? f
   // period, unless it has been requested again.
   claim if succeeds {
     spec after = @slaves[report.slave]
-    after.due >= old @started
+    after.due >= old @latest
       and (after.monitor.health is :dead or after.due - now <= before.config.period)
   }
 
   claim if succeeds and report.outcome is :reply and @slaves[report.slave].monitor.health is :live {
     old @is_requested_again
-      or @slaves[report.slave].due / before.config.period > old @started / before.config.period
+      or @slaves[report.slave].due / before.config.period > old @latest / before.config.period
   }
 
   // **When it's next due.** After a reply, that's the first multiple of its period that's later
@@ -419,10 +416,10 @@ export fn Scheduler.record(edit self, report: Report, now: Reading) -> Health? f
       after.due - now == before.probing.interval
     } else if report.outcome is :timeout {
       after.due == now
-    } else if old @is_requested_again and now / period == old @started / period {
+    } else if old @is_requested_again and now / period == old @latest / period {
       after.due == now
     } else {
-      after.due % period == 0s and after.due - period <= old @started < after.due
+      after.due % period == 0s and after.due - period <= old @latest < after.due
     }
   }
 
@@ -449,7 +446,7 @@ export fn Scheduler.record(edit self, report: Report, now: Reading) -> Health? f
 
   edit polled = @slaves[poll.slave]
   health_before = polled.monitor.health
-  polled.record(report.outcome, started: @started, ended: now)
+  polled.record(report.outcome, started: @latest, ended: now)
   if @is_requested_again { polled.bring_forward(now) }
   if health_before is :dead and report.outcome is :timeout {
     @rest_ends = end_of_rest(max(@rest_ends, now), polled.config.timeout, @probe_share)
