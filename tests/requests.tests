@@ -166,6 +166,22 @@ test "a slave that dies during a request isn't probed early, and nor is one that
   expect start(edit scheduler, 0, 110ms).is_probe
 }
 
+test "a slave can't be requested from its death until it's back" {
+  var scheduler = Scheduler([frail], Probing { ..probing, replies_to_recover: 1 })
+  _ = scheduler.record(report(start(edit scheduler, 0, 0ms), :timeout), 10ms)
+  expect scheduler.request_reading(0, 50ms) fails _
+  expect scheduler.request_reading(0, 110ms) fails _
+  expect scheduler.request_reading(0, 9ms) fails :time_went_back
+
+  probe = start(edit scheduler, 0, 110ms)
+  expect scheduler.request_reading(0, 110ms) fails _
+  expect scheduler.record(report(probe, :reply), 111ms) == :live
+  expect scheduler.next_poll(111ms) == :wait(Upcoming { slave: 0, due: 1s })
+
+  scheduler.request_reading(0, 112ms)
+  expect_polls(edit scheduler, [0], 112ms)
+}
+
 test "a request during a probe is only taken if a reply would bring the slave back" {
   var scheduler = Scheduler([frail], probing)
   _ = scheduler.record(report(start(edit scheduler, 0, 0ms), :timeout), 10ms)
