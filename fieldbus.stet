@@ -490,6 +490,12 @@ export fn Scheduler.request_reading(edit self, slave: Int, now: Reading) fails R
 
   claim if fails { identical(self, old self) }
 
+  // **No empty yes.** From the request's time on, the slave only has to wait its turn, however long
+  // the rests that are earned meanwhile.
+  claim if succeeds {
+    every rest_ends: Time { @slaves[slave].ready_at(rest_ends) <= now }
+  }
+
   // Nothing changes but when that slave is due, and whether it's wanted again.
   claim if succeeds {
     identical(self, Scheduler {
