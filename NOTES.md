@@ -1,10 +1,7 @@
 # Notes
 
 ## Open questions
-- **Should a request be able to probe a dead slave early?** A request may be for any slave, but rule 4
-  forbids an early probe, so the rule wins and such a request is refused. An operator who has just mended
-  a device has to wait for its next probe. To allow it, rule 4 would need an exception, and so would
-  rule 8 for a slave that's held.
+None.
 
 ## Rules that must always hold
 They hold with any settings, of a `Scheduler` and in the loop. Here `run` means `run_with_sharing` too.
@@ -13,7 +10,8 @@ They hold with any settings, of a `Scheduler` and in the loop. Here `run` means 
 2. **Death.** A slave is marked dead after exactly its retry count of consecutive timeouts.
 3. **Recovery.** A dead slave is live again after exactly the configured run of good replies, with
    no timeout between them.
-4. **Slow probes.** A dead slave is never probed more often than the probe interval, even on request.
+4. **Slow probes.** A dead slave is never probed more often than the probe interval, and a request never
+   brings a probe forward.
 5. **Fair turns.** The bus never sits idle while a slave is ready, but for `run`'s pause. Polls of
    live urgent slaves go first, but no more of them in a row than the burst limit go ahead of another
    ready poll. Within each of those two groups, the ready slave that has been due longest goes first.
@@ -27,6 +25,7 @@ They hold with any settings, of a `Scheduler` and in the loop. Here `run` means 
 9. **Fair requests.** Requests, however many, never make a slave due later, or put it ahead of a ready
    slave of its group that was due earlier.
 10. **One clock.** No request makes a later call's time count as having gone back.
+11. **No empty yes.** A request is taken only for a slave that's live, so no rest holds it.
 
 ## Other rules
 - The retry count includes the first try: with `retries` of 3, the third timeout in a row kills the slave.
@@ -56,10 +55,8 @@ They hold with any settings, of a `Scheduler` and in the loop. Here `run` means 
   is like any other.
 - A request during the slave's own poll makes it due at the time of the report, and not of the request,
   unless its period makes it due earlier. If the report leaves it dead, the next probe serves the request.
-- A request for a dead slave is taken if its probe is already due, though a rest still holds it. During
-  its probe, one is taken if a reply would bring it back. Any other is refused, as too soon to probe.
-- A request is refused if its slave isn't on the bus, else if its time has gone back, and else if it's too
-  soon to probe. `run` takes no requests.
+- A request is refused if its slave isn't on the bus, else if its time has gone back, and else if the slave
+  is dead, whether its probe is due, held or outstanding. `run` takes no requests.
 - Whether a sleep puts off the pause goes by the length that `run` asked for, however late it wakes.
 - The gateway judges each poll. A garbled reply is reported as a timeout, and the scheduler takes a
   report however early or late it comes. Until it comes, the bus stays busy.

@@ -67,15 +67,15 @@ pub type RequestRefusal =
   | no_such_slave
   // The time is negative, or earlier than one that `next_poll` or `record` has accepted.
   | time_went_back
-  // The slave is dead, and can't be probed until the probe interval has passed.
-  | too_soon_to_probe
+  // The slave is dead, and a request never brings a probe forward.
+  | slave_is_dead
 
 RequestRefusal is Shown {
   fn text(self) -> Text {
     match self {
       :no_such_slave => "the slave isn't on the bus"
       :time_went_back => Refusal.time_went_back.text()
-      :too_soon_to_probe => "the slave is dead, and it's too soon to probe it again"
+      :slave_is_dead => "the slave is dead"
     }
   }
 }
@@ -458,8 +458,8 @@ export fn Scheduler.record(edit self, report: Report, now: Reading) -> Health? f
   if polled.monitor.health == health_before { none } else { polled.monitor.health }
 }
 
-// Asks for a fresh reading of a slave, which becomes due at `now` unless it was due earlier. If its
-// own poll is outstanding, it's due again when that's reported. A dead slave is never probed early.
+// Asks for a fresh reading of a live slave, which becomes due at `now` unless it was due earlier.
+// If its own poll is outstanding, it's due again when that's reported.
 export fn Scheduler.request_reading(edit self, slave: Int, now: Reading) fails RequestRefusal {
   // **No heap.**
   claim never allocates
@@ -468,24 +468,15 @@ export fn Scheduler.request_reading(edit self, slave: Int, now: Reading) fails R
   spec before = (old @slaves)[slave]
   spec is_being_polled = old @outstanding is some(poll) and poll.slave == slave
 
-  // **Slow probes.** Beside the gateway's mistakes, it only refuses what's sure to need an early
-  // probe.
+  // Beside the gateway's mistakes, it refuses just the dead slaves.
   claim if not (0 <= slave < (old @slaves).size) {
     fails :no_such_slave
   } else if now < old @latest {
     fails :time_went_back
-  } else if before.monitor.health is :live {
-    succeeds
-  } else if is_being_polled {
-    spec may_recover =
-      final_run(before.monitor.history, :reply) + 1 == before.probing.replies_to_recover
-    if may_recover { succeeds } else { fails :too_soon_to_probe }
+  } else if before.monitor.health is :dead {
+    fails :slave_is_dead
   } else {
-    if now - before.last_ended >= before.probing.interval {
-      succeeds
-    } else {
-      fails :too_soon_to_probe
-    }
+    succeeds
   }
 
   claim if fails { identical(self, old self) }
@@ -527,12 +518,11 @@ export fn Scheduler.request_reading(edit self, slave: Int, now: Reading) fails R
 
   edit wanted = @slaves.get(slave) else fail :no_such_slave
   if now < @latest { fail :time_went_back }
+  if wanted.monitor.health is :dead { fail :slave_is_dead }
 
   if @outstanding is some(poll) and poll.slave == slave {
-    if not wanted.monitor.is_live_after_reply() { fail :too_soon_to_probe }
     @is_requested_again = true
   } else {
-    if wanted.monitor.health is :dead and now < wanted.due { fail :too_soon_to_probe }
     wanted.bring_forward(now)
   }
 }

@@ -53,13 +53,6 @@ internal fn Monitor.new(retries: Count, replies_to_recover: Count) -> Monitor {
   Monitor { retries, replies_to_recover }
 }
 
-// Whether a good reply would leave it live.
-internal fn Monitor.is_live_after_reply(self) -> Bool {
-  claim result == (@health is :live or final_run(@history, :reply) + 1 == @replies_to_recover)
-
-  @health is :live or @streak + 1 == @replies_to_recover
-}
-
 internal fn Monitor.record(edit self, outcome: Outcome) {
   claim @history == old @history + [outcome]
 

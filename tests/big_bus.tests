@@ -44,16 +44,16 @@ fn Gateway.starts(self, slave: Int, from: Duration) -> List<Duration> {
 test "a request for a slave behind the cut is refused, whether its probe is due or not" {
   var gateway = Gateway(cut_at: 10s)
   gateway.play(112s)
-  expect gateway.scheduler.request_reading(20, 112s) fails _
+  expect gateway.scheduler.request_reading(20, 112s) fails :slave_is_dead
 
   // A rest is running.
   gateway.play(117s)
-  expect gateway.scheduler.request_reading(20, 117s) fails _
+  expect gateway.scheduler.request_reading(20, 117s) fails :slave_is_dead
 
   gateway.play(117_192ms)
   :send(probe) = gateway.scheduler.next_poll(gateway.now) else panic("the rest is over")
   expect probe.slave == 23 and probe.is_probe
-  expect gateway.scheduler.request_reading(20, 117_300ms) fails _
+  expect gateway.scheduler.request_reading(20, 117_300ms) fails :slave_is_dead
   gateway.finish(probe)
 
   gateway.play(3m)

@@ -109,17 +109,10 @@ fn Model.due(self, slave: Int) -> Duration {
   due
 }
 
-fn Model.refusal(self, slave: Int, now: Duration, outstanding: Int?) -> RequestRefusal? {
+fn Model.refusal(self, slave: Int, now: Duration) -> RequestRefusal? {
   if slave >= @devices.size { return :no_such_slave }
   if now < @accepted { return :time_went_back }
-
-  // Could it be polled without an early probe, at best?
-  var best = copy self
-  if slave == outstanding {
-    best.log.push(Logged { slave, started: now, ended: now, outcome: :reply })
-  }
-
-  if best.health(slave) is :dead and now < best.usual_due(slave) { return :too_soon_to_probe }
+  if @health(slave) is :dead { return :slave_is_dead }
   none
 }
 
@@ -194,7 +187,7 @@ fn make_requests(
       :calendar => now + 1_799_312_400s
     }
 
-    if model.refusal(wish.slave, at, outstanding) is some(reason) {
+    if model.refusal(wish.slave, at) is some(reason) {
       expect scheduler.request_reading(wish.slave, at) fails refusal and refusal == reason
       continue
     }

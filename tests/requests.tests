@@ -159,22 +159,20 @@ test "a slave that dies during a request isn't probed early, and nor is one that
   poll = start(edit scheduler, 0, 0ms)
   scheduler.request_reading(0, 5ms)
   expect scheduler.record(report(poll, :timeout), 10ms) == :dead
-  expect scheduler.request_reading(0, each(10ms, 110ms - 1us)) fails :too_soon_to_probe
+  expect scheduler.request_reading(0, each(10ms, 110ms - 1us, 110ms)) fails :slave_is_dead
   expect scheduler.next_poll(10ms) == :wait(Upcoming { slave: 0, due: 110ms })
-
-  scheduler.request_reading(0, 110ms)
   expect start(edit scheduler, 0, 110ms).is_probe
 }
 
 test "a slave can't be requested from its death until it's back" {
   var scheduler = Scheduler([frail], Probing { ..probing, replies_to_recover: 1 })
   _ = scheduler.record(report(start(edit scheduler, 0, 0ms), :timeout), 10ms)
-  expect scheduler.request_reading(0, 50ms) fails _
-  expect scheduler.request_reading(0, 110ms) fails _
+  expect scheduler.request_reading(0, 50ms) fails :slave_is_dead
+  expect scheduler.request_reading(0, 110ms) fails :slave_is_dead
   expect scheduler.request_reading(0, 9ms) fails :time_went_back
 
   probe = start(edit scheduler, 0, 110ms)
-  expect scheduler.request_reading(0, 110ms) fails _
+  expect scheduler.request_reading(0, 110ms) fails :slave_is_dead
   expect scheduler.record(report(probe, :reply), 111ms) == :live
   expect scheduler.next_poll(111ms) == :wait(Upcoming { slave: 0, due: 1s })
 
@@ -182,23 +180,20 @@ test "a slave can't be requested from its death until it's back" {
   expect_polls(edit scheduler, [0], 112ms)
 }
 
-test "a request during a probe is only taken if a reply would bring the slave back" {
+test "a request during a probe is refused, even if the reply brings the slave back" {
   var scheduler = Scheduler([frail], probing)
   _ = scheduler.record(report(start(edit scheduler, 0, 0ms), :timeout), 10ms)
   first = start(edit scheduler, 0, 110ms)
-  expect scheduler.request_reading(0, 115ms) fails :too_soon_to_probe
+  expect scheduler.request_reading(0, 115ms) fails :slave_is_dead
   _ = scheduler.record(report(first, :reply), 111ms)
-  expect scheduler.request_reading(0, 150ms) fails :too_soon_to_probe
+  expect scheduler.request_reading(0, 150ms) fails :slave_is_dead
 
   second = start(edit scheduler, 0, 211ms)
-  scheduler.request_reading(0, 212ms)
+  expect scheduler.request_reading(0, 212ms) fails :slave_is_dead
   outcome = each(Outcome.all)
   _ = scheduler.record(report(second, outcome), 215ms)
-  if outcome is :reply {
-    expect not start(edit scheduler, 0, 215ms).is_probe
-  } else {
-    expect scheduler.next_poll(215ms) == :wait(Upcoming { slave: 0, due: 315ms })
-  }
+  due = if outcome is :reply { 1s } else { 315ms }
+  expect scheduler.next_poll(215ms) == :wait(Upcoming { slave: 0, due })
 }
 
 test "a request doesn't cut a rest short" {
@@ -208,6 +203,6 @@ test "a request doesn't cut a rest short" {
     _ = scheduler.record(report(start(edit scheduler, 0, now), :timeout), now + 10ms)
   }
 
-  scheduler.request_reading(0, 250ms)
+  expect scheduler.request_reading(0, 250ms) fails :slave_is_dead
   expect scheduler.next_poll(250ms) == :wait(Upcoming { slave: 0, due: 310ms })
 }

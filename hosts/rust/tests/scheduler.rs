@@ -336,9 +336,10 @@ fn no_refused_request_uses_the_heap() {
         let refused = refusal(|| scheduler.request_reading(0, time));
         assert_eq!(refused, RequestRefusal::TimeWentBack);
     }
-    let refused = refusal(|| scheduler.request_reading(0, now));
-    assert_eq!(refused, RequestRefusal::TooSoonToProbe);
-    scheduler.request_reading(0, END_OF_TIME).unwrap();
+    for time in [now, END_OF_TIME] {
+        let refused = refusal(|| scheduler.request_reading(0, time));
+        assert_eq!(refused, RequestRefusal::SlaveIsDead);
+    }
 }
 
 #[test]
