@@ -1,6 +1,7 @@
 // README.md's bus of 40 slaves, on a gateway that asks again as soon as a poll or a wait ends.
 
-import ../config { Probing, Sharing, SlaveConfig }
+import random
+import ../config { Interval, Probing, Sharing, SlaveConfig }
 import ../fieldbus { Poll, Report, Scheduler }
 import ../health { Outcome }
 
@@ -10,13 +11,15 @@ const sharing = Sharing { urgent: [0, 1, 2, 3], burst_limit: 4, probe_share: 10 
 
 data Logged { poll: Poll, started: Duration, outcome: Outcome }
 
-// The cable runs to slaves 10 to 39.
-type Gateway { scheduler: Scheduler, cut_at: Duration, now: Duration = 0s, log: List<Logged> = [] }
+// It runs to slaves 10 to 39. A loose one loses a fifth of their polls.
+type Cable = cut_at(Duration) | loose(random.Rng)
 
-fn Gateway.new(cut_at: Duration) -> Gateway {
-  slaves = List.filled(4, urgent) + List.filled(36, SlaveConfig { ..urgent, period: 1s })
+type Gateway { scheduler: Scheduler, cable: Cable, now: Duration = 0s, log: List<Logged> = [] }
+
+fn Gateway.new(take cable: Cable, other_period: Interval = 1s) -> Gateway {
+  slaves = List.filled(4, urgent) + List.filled(36, SlaveConfig { ..urgent, period: other_period })
   probing = Probing { interval: 5s, replies_to_recover: 2 }
-  Gateway { scheduler: Scheduler.with_sharing(slaves, probing, sharing), cut_at }
+  Gateway { scheduler: Scheduler.with_sharing(slaves, probing, sharing), cable }
 }
 
 // Makes each poll that starts before `until`.
@@ -30,7 +33,12 @@ fn Gateway.play(edit self, until: Duration) {
 }
 
 fn Gateway.finish(edit self, poll: Poll) {
-  outcome: Outcome = if poll.slave >= 10 and @now >= @cut_at { :timeout } else { :reply }
+  is_lost = poll.slave >= 10 and match edit @cable {
+    :cut_at(time) => @now >= time
+    :loose(rng) => rng.below(5) == 0
+  }
+
+  outcome: Outcome = if is_lost { :timeout } else { :reply }
   @log.push(Logged { poll, started: @now, outcome })
   @now += if outcome is :reply { reply_takes } else { poll.timeout }
   _ = @scheduler.record(Report { slave: poll.slave, ticket: poll.ticket, outcome }, @now)
@@ -41,8 +49,19 @@ fn Gateway.starts(self, slave: Int, from: Duration) -> List<Duration> {
   @log.filter(each => each.poll.slave == slave and each.started >= from).map(each => each.started)
 }
 
+// The longest time from one of an urgent slave's polls to its next, or to now.
+fn Gateway.longest_urgent_gap(self) -> Duration {
+  var polled_at = List.filled(4, 0s), gap = 0s
+  for each in @log.filter(each => each.poll.slave < 4) {
+    gap = max(gap, each.started - polled_at[each.poll.slave])
+    polled_at[each.poll.slave] = each.started
+  }
+
+  max(gap, @now - (polled_at.min() else never))
+}
+
 test "a request for a slave behind the cut is refused, whether its probe is due or not" {
-  var gateway = Gateway(cut_at: 10s)
+  var gateway = Gateway(:cut_at(10s))
   gateway.play(112s)
   expect gateway.scheduler.request_reading(20, 112s) fails :slave_is_dead
 
@@ -58,4 +77,23 @@ test "a request for a slave behind the cut is refused, whether its probe is due 
 
   gateway.play(3m)
   expect gateway.starts(20, from: 100s) == [111_192ms, 171_192ms]
+}
+
+// What README.md promises the urgent slaves of this bus.
+const limit = 300ms
+
+test "urgent slaves are read within the limit when the cut comes at a bad time" {
+  (cut_at, other_period, polls) =
+    each((10_140ms, 1s, [23_904ms, 24_208ms]), (10_400ms, 2510ms, [12_512ms, 12_822ms]))
+  var gateway = Gateway(:cut_at(cut_at), other_period)
+  gateway.play(1m)
+  expect gateway.starts(3, from: polls[0])[..2] == polls
+  expect gateway.longest_urgent_gap() + reply_takes <= limit
+}
+
+test "urgent slaves are read within the limit when the cable is loose" {
+  var gateway = Gateway(:loose(random.new(1)))
+  gateway.play(10m)
+  expect gateway.longest_urgent_gap() == 320ms
+  expect gateway.longest_urgent_gap() + reply_takes <= limit
 }
