@@ -91,7 +91,7 @@ pub unique type Scheduler {
   rest_ends: Time = 0s,
   // Whether the settings leave the order to the due times alone.
   is_even: Bool,
-  outstanding: Poll? = none,
+  internal readonly outstanding: Poll? = none,
   // Whether a reading of the outstanding poll's slave has been requested since that poll started.
   is_requested_again: Bool = false,
   next_ticket: u64 = 0,

@@ -1,0 +1,114 @@
+// Proves README.md's limit on how long an urgent slave goes unread. That's a rule about many calls,
+// so it's claimed of a gateway that makes them. Neither crate has this code.
+
+import ./config { Interval, Probing, Reading, Sharing, SlaveConfig, Time }
+import ./fieldbus { Report, Scheduler }
+import ./health { Outcome }
+
+// The longest that a poll takes, from its start to its report, in each group.
+pub data Longest { urgent: Interval, other: Interval }
+
+// README.md's limit, in microseconds.
+spec fn limit_for(scheduler: Scheduler, watched: Size, longest: Longest) -> Int {
+  slave = scheduler.slaves.get(watched) else return 0
+  slave.config.period.micros() + longest.other.micros()
+}
+
+pub data Request { slave: Int, at: Reading }
+
+// All that can happen around one call of `next_poll`.
+pub data Turn {
+  // How late the gateway is in making the call, after the previous poll or wait has ended.
+  lateness: Time,
+  before_poll: List<Request>,
+  during_poll: List<Request>,
+  outcome: Outcome,
+  // How long the poll takes, or the longest for its group if that's less.
+  length: Time,
+}
+
+// A gateway of any bus, which watches one of the urgent slaves.
+pub type Gateway {
+  scheduler: Scheduler,
+  longest: Longest,
+  watched: Size,
+  now: Time = 0s,
+  // When the watched slave's latest poll started, unless that timed out or left it dead.
+  read_at: Time? = 0s,
+  // How late the gateway has been since then, in all.
+  lateness: Time = 0s,
+}
+  claim @watched < @scheduler.slaves.size and @scheduler.slaves[@watched].is_urgent
+  claim @scheduler.outstanding is none and @scheduler.latest <= @now
+
+pub fn Gateway.new(
+  slaves: [SlaveConfig],
+  probing: Probing,
+  sharing: Sharing,
+  longest: Longest,
+  watched: Size,
+) -> Gateway {
+  require watched < slaves.size and sharing.urgent.has(watched)
+
+  scheduler = Scheduler.with_sharing(slaves, probing, sharing)
+  Gateway { scheduler, longest, watched }
+}
+
+// Asks for the next poll, and then waits or makes it. Returns the time from the old `read_at` to
+// the end of the turn, less the gateway's own lateness.
+pub fn Gateway.take_turn(edit self, turn: Turn) -> Duration? {
+  spec limit = limit_for(old @scheduler, old @watched, old @longest)
+
+  // **Fresh readings.**
+  claim succeeds and match result {
+    some(unread) => unread.micros() <= limit
+    none => old @read_at is none
+  }
+
+  claim limit_for(@scheduler, @watched, @longest) == limit
+
+  started = Time(@now + turn.lateness)
+  lateness = Time(@lateness + turn.lateness)
+  (polled, ended) = call_scheduler(edit @scheduler, turn, started, @longest)
+
+  unread = @read_at.map(read_at => ended - lateness - read_at)
+  if polled == @watched {
+    is_read = turn.outcome is :reply and @scheduler.health(@watched) == :live
+    (@now, @read_at, @lateness) = (ended, if is_read { started } else { none }, 0s)
+  } else {
+    (@now, @lateness) = (ended, lateness)
+  }
+
+  unread
+}
+
+// Returns the slave that was polled, if any, and when that poll or the wait ended.
+fn call_scheduler(
+  edit scheduler: Scheduler,
+  turn: Turn,
+  now: Time,
+  longest: Longest,
+) -> (Size?, Time) {
+  proved require scheduler.outstanding is none and scheduler.latest <= now
+
+  claim succeeds and scheduler.outstanding is none and scheduler.latest <= result.1
+
+  make_requests(edit scheduler, turn.before_poll)
+  match scheduler.next_poll(now) {
+    :wait(next) => (none, Time(next.due))
+    :send(poll) => {
+      is_urgent = scheduler.slaves[poll.slave].has_urgent_poll()
+      ended = Time(now + min(turn.length, if is_urgent { longest.urgent } else { longest.other }))
+      make_requests(edit scheduler, turn.during_poll)
+      report = Report { slave: poll.slave, ticket: poll.ticket, outcome: turn.outcome }
+      _ = scheduler.record(report, ended)
+      (poll.slave, ended)
+    }
+  }
+}
+
+fn make_requests(edit scheduler: Scheduler, requests: [Request]) {
+  for request in requests {
+    scheduler.request_reading(request.slave, request.at) catch _ {}
+  }
+}
