@@ -26,6 +26,8 @@ They hold with any settings, of a `Scheduler` and in the loop. Here `run` means 
    slave of its group that was due earlier.
 10. **One clock.** No request makes a later call's time count as having gone back.
 11. **No empty yes.** A request is taken only for a slave that's live, so no rest holds it.
+12. **Fresh readings.** Under README.md's conditions, no urgent slave goes unread for longer than its limit
+    there, on any bus.
 
 ## Other rules
 - The retry count includes the first try: with `retries` of 3, the third timeout in a row kills the slave.

@@ -85,7 +85,7 @@ pub unique type Scheduler {
   internal readonly slaves: List<Slave>,
   internal readonly burst_limit: Count,
   // How many urgent polls have gone ahead of another ready poll, since the other group's last one.
-  burst: Int = 0,
+  internal readonly burst: Int = 0,
   internal readonly probe_share: Percent,
   // Until this time, no dead slave whose last poll timed out is probed.
   rest_ends: Time = 0s,

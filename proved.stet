@@ -1,18 +1,38 @@
 // Proves README.md's limit on how long an urgent slave goes unread. That's a rule about many calls,
 // so it's claimed of a gateway that makes them. Neither crate has this code.
 
-import ./config { Interval, Probing, Reading, Sharing, SlaveConfig, Time }
+part proofs/line
+
+import ./config { Count, Interval, Probing, Reading, Sharing, SlaveConfig, Time }
 import ./fieldbus { Report, Scheduler }
 import ./health { Outcome }
+import ./slave { Slave }
 
 // The longest that a poll takes, from its start to its report, in each group.
 pub data Longest { urgent: Interval, other: Interval }
 
 // README.md's limit, in microseconds.
+spec fn unread_limit(
+  period: Interval,
+  urgent_slaves: Int,
+  burst_limit: Count,
+  longest: Longest,
+) -> Int {
+  period.micros()
+    + (urgent_slaves + 1) * longest.urgent.micros()
+    + urgent_slaves.ceil_div(burst_limit) * longest.other.micros()
+}
+
+// These are its figures for README.md's bus, without and with timeouts of urgent slaves.
+claim unread_limit(100ms, 4, 4, Longest { urgent: 8ms, other: 200ms }) == 340_000
+claim unread_limit(100ms, 4, 4, Longest { urgent: 200ms, other: 200ms }) == 1_300_000
+
 spec fn limit_for(scheduler: Scheduler, watched: Size, longest: Longest) -> Int {
   slave = scheduler.slaves.get(watched) else return 0
-  slave.config.period.micros() + longest.other.micros()
+  unread_limit(slave.config.period, urgent_count(scheduler.slaves), scheduler.burst_limit, longest)
 }
+
+spec fn urgent_count(slaves: [Slave]) -> Int { slaves.count(slave => slave.is_urgent) }
 
 pub data Request { slave: Int, at: Reading }
 
@@ -40,6 +60,9 @@ pub type Gateway {
 }
   claim @watched < @scheduler.slaves.size and @scheduler.slaves[@watched].is_urgent
   claim @scheduler.outstanding is none and @scheduler.latest <= @now
+  claim if @read_at is some(read_at) {
+    is_on_time(@scheduler, @watched, @longest, read_at, @now - @lateness)
+  }
 
 pub fn Gateway.new(
   slaves: [SlaveConfig],
@@ -51,6 +74,7 @@ pub fn Gateway.new(
   require watched < slaves.size and sharing.urgent.has(watched)
 
   scheduler = Scheduler.with_sharing(slaves, probing, sharing)
+  proof starts_on_time(scheduler, watched, longest, 0s, 0s)
   Gateway { scheduler, longest, watched }
 }
 
@@ -67,9 +91,14 @@ pub fn Gateway.take_turn(edit self, turn: Turn) -> Duration? {
 
   claim limit_for(@scheduler, @watched, @longest) == limit
 
+  spec before = @scheduler
   started = Time(@now + turn.lateness)
   lateness = Time(@lateness + turn.lateness)
   (polled, ended) = call_scheduler(edit @scheduler, turn, started, @longest)
+
+  proof stays_on_time(
+    before, @scheduler, polled, started, ended, @watched, @longest, @read_at, lateness,
+  )
 
   unread = @read_at.map(read_at => ended - lateness - read_at)
   if polled == @watched {
@@ -92,6 +121,13 @@ fn call_scheduler(
   proved require scheduler.outstanding is none and scheduler.latest <= now
 
   claim succeeds and scheduler.outstanding is none and scheduler.latest <= result.1
+  claim succeeds and is_turn(old scheduler, scheduler, result.0, now, result.1, longest)
+  claim if succeeds
+      and result.0 is some(polled)
+      and scheduler.slaves[polled].monitor.health is :live {
+    turn.outcome is :timeout
+      or scheduler.slaves[polled].due <= now + scheduler.slaves[polled].config.period
+  }
 
   make_requests(edit scheduler, turn.before_poll)
   match scheduler.next_poll(now) {
@@ -108,7 +144,11 @@ fn call_scheduler(
 }
 
 fn make_requests(edit scheduler: Scheduler, requests: [Request]) {
+  claim is_after_requests(old scheduler, scheduler)
+
   for request in requests {
+    invariant is_after_requests(old scheduler, scheduler)
+
     scheduler.request_reading(request.slave, request.at) catch _ {}
   }
 }

@@ -1,5 +1,6 @@
 const prompt = Turn { lateness: 0s, before_poll: [], during_poll: [], outcome: :reply, length: 1h }
 
+// The limits are 1,240, 1,440 and 1,840 ms, so each is met to within about one urgent poll.
 test "a slave that falls due just behind all of the others goes unread for nearly its limit" {
   (burst_limit, turns, expected) = each((4, 5, 1232ms), (3, 6, 1432ms), (1, 8, 1832ms))
   idle = SlaveConfig { period: 1h, timeout: 200ms, retries: 1 }

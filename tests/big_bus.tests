@@ -80,7 +80,7 @@ test "a request for a slave behind the cut is refused, whether its probe is due 
 }
 
 // What README.md promises the urgent slaves of this bus.
-const limit = 300ms
+const limit = 340ms
 
 test "urgent slaves are read within the limit when the cut comes at a bad time" {
   (cut_at, other_period, polls) =

@@ -193,7 +193,7 @@ test "urgent readings stay fresh when 30 of 40 slaves are cut off" {
     read_at[slave] = at
   }
 
-  // An urgent slave is late by no more than the one timeout that was already under way.
+  // With this cut, none is late by more than a timeout. proved.stet has the limit for any cut.
   expect longest_gap <= 100ms + slow.timeout
   expect read_at.all(at => at > 2m - 300ms)
 
