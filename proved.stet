@@ -147,8 +147,6 @@ fn make_requests(edit scheduler: Scheduler, requests: [Request]) {
   claim is_after_requests(old scheduler, scheduler)
 
   for request in requests {
-    invariant is_after_requests(old scheduler, scheduler)
-
     scheduler.request_reading(request.slave, request.at) catch _ {}
   }
 }

@@ -113,16 +113,6 @@ proof fn starts_on_time(
     or (now - read_at <= longest.other and scheduler.burst == 0)
 
   claim is_on_time(scheduler, watched, longest, read_at, now)
-
-  due_by = read_at + scheduler.slaves[watched].config.period
-  line_is_bounded(scheduler.slaves, watched, scheduler.latest, due_by)
-  any_line_fits(
-    line_size(scheduler.slaves, scheduler.latest, due_by),
-    scheduler.burst,
-    urgent_count(scheduler.slaves),
-    scheduler.burst_limit,
-    longest,
-  )
 }
 
 // Each turn ends within the limit, and leaves time for the watched slave's next poll.
@@ -167,7 +157,6 @@ proof fn stays_on_time(
   everyone = urgent_count(before.slaves)
   limit = before.burst_limit
   line_is_bounded(before.slaves, watched, before.latest, due_by)
-  any_line_fits(1, 0, everyone, limit, longest)
   if polled != watched {
     line_is_bounded(after.slaves, watched, after.latest, due_by)
     if started <= due_by {
