@@ -1,24 +1,35 @@
 // README.md's bus of 40 slaves, on a gateway that asks again as soon as a poll or a wait ends.
 
 import random
-import ../config { Interval, Probing, Sharing, SlaveConfig }
+import ../config { Interval, Percent, Probing, Sharing, SlaveConfig }
 import ../fieldbus { Poll, Report, Scheduler }
 import ../health { Outcome }
 
 const reply_takes = 8ms
 const urgent = SlaveConfig { period: 100ms, timeout: 200ms, retries: 3 }
-const sharing = Sharing { urgent: [0, 1, 2, 3], burst_limit: 4, probe_share: 10 }
 
 data Logged { poll: Poll, started: Duration, outcome: Outcome }
 
 // It runs to slaves 10 to 39. A loose one loses a fifth of their polls.
 type Cable = cut_at(Duration) | loose(random.Rng)
 
-type Gateway { scheduler: Scheduler, cable: Cable, now: Duration = 0s, log: List<Logged> = [] }
+type Gateway {
+  scheduler: Scheduler,
+  cable: Cable,
+  // A slave that times out whatever the cable does.
+  silent: Size? = none,
+  now: Duration = 0s,
+  log: List<Logged> = [],
+}
 
-fn Gateway.new(take cable: Cable, other_period: Interval = 1s) -> Gateway {
+fn Gateway.new(
+  take cable: Cable,
+  other_period: Interval = 1s,
+  probe_share: Percent = 10,
+) -> Gateway {
   slaves = List.filled(4, urgent) + List.filled(36, SlaveConfig { ..urgent, period: other_period })
   probing = Probing { interval: 5s, replies_to_recover: 2 }
+  sharing = Sharing { urgent: [0, 1, 2, 3], burst_limit: 4, probe_share }
   Gateway { scheduler: Scheduler.with_sharing(slaves, probing, sharing), cable }
 }
 
@@ -38,7 +49,7 @@ fn Gateway.finish(edit self, poll: Poll) {
     :loose(rng) => rng.below(5) == 0
   }
 
-  outcome: Outcome = if is_lost { :timeout } else { :reply }
+  outcome: Outcome = if is_lost or poll.slave == @silent { :timeout } else { :reply }
   @log.push(Logged { poll, started: @now, outcome })
   @now += if outcome is :reply { reply_takes } else { poll.timeout }
   _ = @scheduler.record(Report { slave: poll.slave, ticket: poll.ticket, outcome }, @now)
@@ -96,4 +107,41 @@ test "urgent slaves are read within the limit when the cable is loose" {
   gateway.play(10m)
   expect gateway.longest_urgent_gap() == 320ms
   expect gateway.longest_urgent_gap() + reply_takes <= limit
+}
+
+test "an urgent slave that's silent for a second waits its turn among the dead" {
+  var gateway = Gateway(:cut_at(10s))
+  gateway.play(200s)
+  gateway.silent = 0
+  gateway.play(201s)
+  gateway.silent = none
+  gateway.play(5m)
+  readings = gateway.log.filter(each => each.poll.slave == 0 and each.outcome is :reply)
+  before = readings.last_where(each => each.started < 200s) else panic("it was never read")
+  after = readings.first_where(each => each.started >= 200s) else panic("it was never read again")
+  expect (after.started - before.started).seconds() == 61
+}
+
+// One run gives from 65% to 67%, by which polls happen to be lost.
+test "the share doesn't limit the timeouts of a loose cable" {
+  var lost = 0s, total = 0s
+  for seed in 0..8 {
+    var gateway = Gateway(:loose(random.new(u64(seed))))
+    gateway.play(10m)
+    lost += gateway.log.count(each => each.outcome is :timeout) * urgent.timeout
+    total += gateway.now
+  }
+
+  expect lost * 100 / total == 66
+}
+
+test "a slave behind the cut is probed every 60 s, or every 7.2 s with a share of 100" {
+  (probe_share, gap) = each((10, 60s), (100, 7200ms))
+  var gateway = Gateway(:cut_at(10s), probe_share: probe_share)
+  gateway.play(10m)
+  probes = gateway.starts(20, from: 100s)
+  expect probes.size > 5
+
+  // The live slaves' polls can move a probe a little, in a pattern that repeats after five.
+  for index in 5..probes.size { expect probes[index] - probes[index - 5] == 5 * gap }
 }
