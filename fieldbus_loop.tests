@@ -167,6 +167,12 @@ InstantBus is Bus {
   fn health_changed(self, _slave: Size, _health: Health) {}
 }
 
+test "only its pause keeps the loop from a slave that's ready" with Bus = InstantBus(4) {
+  sim.set_max_delay(0ms)
+  run([SlaveConfig { ..meter, period: 500us }], probing)
+  expect Bus.sent == [0ms, 500us, 1ms, 1500us]
+}
+
 // A test's timer rounds each sleep up to a millisecond, so there are 100 polls between pauses.
 test "with a period of 0.5 ms, the loop pauses after each 100 ms" with Bus = InstantBus(250) {
   sim.set_max_delay(0ms)
