@@ -206,3 +206,40 @@ test "other short sleeps don't put off the pause either, whatever the share"
     if index is 33 | 67 { 1ms } else { 999us - index * 1us }
   })
 }
+
+// How much longer than it should a sleep lasts, once it has been rounded up.
+type Lateness = Duration where 0s <= it <= 500us
+
+// A host's clock and timer. Only sleeps take time, and they take turns at each lateness.
+type LateHost { time: MonotonicTime, lateness: [Lateness; 8], sleeps: Int = 0 }
+
+LateHost is Clock {
+  forward now, monotonic_micros
+
+  fn monotonic(self) -> MonotonicTime { @time }
+}
+
+LateHost is Timer {
+  forward block_core
+
+  fn sleep(edit self, time: Duration) -> Timer.sleep {
+    @time += time.round_up(1ms) + @lateness[@sleeps % 8]
+    @sleeps += 1
+    :woke
+  }
+}
+
+// The periods that README.md says suit the loop. It rules out none.
+type SuitablePeriod = Duration where 1us <= it <= 10ms
+
+test "at a period that suits it, the loop skips no reading on an idle bus" (
+  period: SuitablePeriod,
+  lateness: [Lateness; 8],
+) {
+  var host = LateHost { time: Clock.monotonic(), lateness }
+  with Clock, Timer = edit host {
+    var bus = InstantBus(200)
+    with Bus = edit bus { run([SlaveConfig { ..meter, period }], probing) }
+    expect bus.sent.map(at => at / period) == List.filled_by(200, index => Int(index))
+  }
+}
