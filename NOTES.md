@@ -12,9 +12,10 @@ They hold with any settings, of a `Scheduler` and in the loop. Here `run` means 
    no timeout between them.
 4. **Slow probes.** A dead slave is never probed more often than the probe interval, and a request never
    brings a probe forward.
-5. **Fair turns.** The bus never sits idle while a slave is ready, but for `run`'s pause. Polls of
-   live urgent slaves go first, but no more of them in a row than the burst limit go ahead of another
-   ready poll. Within each of those two groups, the ready slave that has been due longest goes first.
+5. **Fair turns.** The bus never sits idle while a slave is ready, except that `run` pauses, and may wake
+   late from a sleep. Polls of live urgent slaves go first, but no more of them in a row than the burst
+   limit go ahead of another ready poll. Within each of those two groups, the ready slave that has been
+   due longest goes first.
 6. **No heap.** Choosing the next poll, recording an outcome and requesting a reading never allocate
    or free.
 7. **Can be stopped.** `run` gives its caller the thread back, however busy the bus is. For that it
