@@ -1,66 +1,57 @@
+import ./tests/calls { report, start }
+
 const probing = Probing { interval: 5s, replies_to_recover: 2 }
 const fast = SlaveConfig { period: 50ms, timeout: 10ms, retries: 2 }
 const slow = SlaveConfig { period: 200ms, timeout: 30ms, retries: 3 }
 
-fn Scheduler.start(edit self, now: Time) -> Poll {
-  :send(poll) = @next_poll(now) else panic("nothing is due at {now}")
-  poll
-}
-
-fn report(poll: Poll, outcome: Outcome) -> Report {
-  Report { slave: poll.slave, ticket: poll.ticket, outcome }
-}
-
 test "slaves that are due together go in the order of the list, each with its own timeout" {
   var scheduler = Scheduler([slow, fast], probing)
-  first = scheduler.start(0ms)
+  first = start(edit scheduler, 0, 0ms)
   expect first == Poll { slave: 0, ticket: 0, timeout: 30ms, is_probe: false }
   expect scheduler.record(report(first, :reply), 2ms) is none
 
-  second = scheduler.start(2ms)
+  second = start(edit scheduler, 1, 2ms)
   expect second == Poll { slave: 1, ticket: 1, timeout: 10ms, is_probe: false }
   expect scheduler.record(report(second, :reply), 4ms) is none
 
   expect scheduler.next_poll(49_999us) == :wait(Upcoming { slave: 1, due: 50ms })
-  expect scheduler.start(50ms).slave == 1
+  _ = start(edit scheduler, 1, 50ms)
 }
 
 test "a retry waits behind a slave that was already due" {
   var scheduler = Scheduler([fast, slow], probing)
-  _ = scheduler.record(report(scheduler.start(0ms), :timeout), 10ms)
-  waiting = scheduler.start(10ms)
-  expect waiting.slave == 1
-  _ = scheduler.record(report(waiting, :reply), 12ms)
-  expect scheduler.start(12ms).slave == 0
+  _ = scheduler.record(report(start(edit scheduler, 0, 0ms), :timeout), 10ms)
+  _ = scheduler.record(report(start(edit scheduler, 1, 10ms), :reply), 12ms)
+  _ = start(edit scheduler, 0, 12ms)
 }
 
 test "a slave dies, is probed slowly, and comes back" {
   var scheduler = Scheduler([fast], probing)
-  expect scheduler.record(report(scheduler.start(0ms), :timeout), 10ms) is none
-  expect scheduler.record(report(scheduler.start(10ms), :timeout), 20ms) == :dead
+  expect scheduler.record(report(start(edit scheduler, 0, 0ms), :timeout), 10ms) is none
+  expect scheduler.record(report(start(edit scheduler, 0, 10ms), :timeout), 20ms) == :dead
   expect scheduler.next_poll(5019ms) == :wait(Upcoming { slave: 0, due: 5020ms })
 
-  probe = scheduler.start(5020ms)
+  probe = start(edit scheduler, 0, 5020ms)
   expect probe.is_probe
   expect scheduler.record(report(probe, :reply), 5022ms) is none
   expect scheduler.health(0) == :dead
-  expect scheduler.record(report(scheduler.start(10_022ms), :reply), 10_024ms) == :live
-  expect not scheduler.start(10_050ms).is_probe
+  expect scheduler.record(report(start(edit scheduler, 0, 10_022ms), :reply), 10_024ms) == :live
+  expect not start(edit scheduler, 0, 10_050ms).is_probe
 }
 
 test "no poll starts while one is outstanding, however long that takes" {
   var scheduler = Scheduler([fast, slow], probing)
-  poll = scheduler.start(0ms)
+  poll = start(edit scheduler, 0, 0ms)
   expect scheduler.next_poll(each(0s, 24h)) fails :bus_busy(held) and held == poll
 }
 
 test "a report that's repeated, stale or for another slave doesn't count" {
   var scheduler = Scheduler([fast], probing)
-  first = scheduler.start(0ms)
+  first = start(edit scheduler, 0, 0ms)
   _ = scheduler.record(report(first, :timeout), 10ms)
   expect scheduler.record(report(first, :timeout), 10ms) fails :nothing_outstanding
 
-  retry = scheduler.start(10ms)
+  retry = start(edit scheduler, 0, 10ms)
   expect scheduler.record(report(first, :reply), 11ms) fails :wrong_poll(_)
   expect scheduler.record(Report { ..report(retry, :reply), slave: 1 }, 11ms) fails :wrong_poll(_)
   expect scheduler.record(report(retry, :timeout), 20ms) == :dead
@@ -68,7 +59,7 @@ test "a report that's repeated, stale or for another slave doesn't count" {
 
 test "a clock that goes back is refused, and the poll can still be reported" {
   var scheduler = Scheduler([fast, slow], probing)
-  poll = scheduler.start(10ms)
+  poll = start(edit scheduler, 0, 10ms)
   expect scheduler.record(report(poll, :reply), 9ms) fails :time_went_back
   expect scheduler.record(report(poll, :reply), 12ms) is none
   expect scheduler.next_poll(11ms) fails :time_went_back
@@ -77,7 +68,7 @@ test "a clock that goes back is refused, and the poll can still be reported" {
 test "a negative time is refused like any other that has gone back" {
   var scheduler = Scheduler([fast], probing)
   expect scheduler.next_poll(-1us) fails :time_went_back
-  poll = scheduler.start(0s)
+  poll = start(edit scheduler, 0, 0s)
   expect scheduler.record(report(poll, :reply), -1us) fails :time_went_back
 }
 

@@ -2,8 +2,9 @@
 
 import random
 import ../config { Interval, Percent, Probing, Sharing, SlaveConfig }
-import ../fieldbus { Poll, Report, Scheduler }
+import ../fieldbus { Poll, Scheduler }
 import ../health { Outcome }
+import ./calls { report }
 
 const reply_takes = 8ms
 const urgent = SlaveConfig { period: 100ms, timeout: 200ms, retries: 3 }
@@ -52,7 +53,7 @@ fn Gateway.finish(edit self, poll: Poll) {
   outcome: Outcome = if is_lost or poll.slave == @silent { :timeout } else { :reply }
   @log.push(Logged { poll, started: @now, outcome })
   @now += if outcome is :reply { reply_takes } else { poll.timeout }
-  _ = @scheduler.record(Report { slave: poll.slave, ticket: poll.ticket, outcome }, @now)
+  _ = @scheduler.record(report(poll, outcome), @now)
 }
 
 // When each of a slave's polls started, from this time on.

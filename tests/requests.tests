@@ -1,30 +1,12 @@
 // Worked examples of requests for a reading.
 
 import ../config { Probing, Sharing, SlaveConfig }
-import ../fieldbus { Poll, Report, Scheduler, Upcoming }
+import ../fieldbus { Scheduler, Upcoming }
 import ../health { Outcome }
+import ./calls { expect_polls, report, start }
 
 const usual = SlaveConfig { period: 1s, timeout: 10ms, retries: 3 }
 const probing = Probing { interval: 100ms, replies_to_recover: 2 }
-
-// Starts a poll, which has to be of this slave.
-fn start(edit scheduler: Scheduler, slave: Int, now: Duration) -> Poll {
-  :send(poll) = scheduler.next_poll(now) else panic("nothing is ready at {now}")
-  expect poll.slave == slave
-  poll
-}
-
-fn report(poll: Poll, outcome: Outcome) -> Report {
-  Report { slave: poll.slave, ticket: poll.ticket, outcome }
-}
-
-// The next polls have to be of these slaves, one after another from `now`. Each reply takes 1 ms.
-fn expect_polls(edit scheduler: Scheduler, slaves: [Int], now: Duration) {
-  for index, slave in slaves {
-    poll = start(edit scheduler, slave, now + index * 1ms)
-    _ = scheduler.record(report(poll, :reply), now + (index + 1) * 1ms)
-  }
-}
 
 // Three slaves, which were polled at 0, 1 and 2.
 fn after_first_round() -> Scheduler {

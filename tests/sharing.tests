@@ -2,8 +2,9 @@
 // or a wait ends.
 
 import ../config { Count, Percent, Probing, Sharing, SlaveConfig }
-import ../fieldbus { Report, Scheduler, Upcoming }
+import ../fieldbus { Scheduler, Upcoming }
 import ../health { Outcome }
+import ./calls { report, start }
 
 const usual = SlaveConfig { period: 1s, timeout: 10ms, retries: 1 }
 const probing = Probing { interval: 100ms, replies_to_recover: 2 }
@@ -39,7 +40,7 @@ fn play(
         outcome: Outcome = if symbol == '+' { :reply } else { :timeout }
         polls[slave] += 1
         now += if outcome is :reply { reply_takes } else { poll.timeout }
-        if scheduler.record(Report { slave, ticket: poll.ticket, outcome }, now) is some(health) {
+        if scheduler.record(report(poll, outcome), now) is some(health) {
           events.push(if health is :dead { :dies(slave, now) } else { :recovers(slave, now) })
         }
       }
@@ -159,8 +160,7 @@ test "a rest goes by the slave's timeout, however early or late the report is" {
   var scheduler = with_share(1, 5)
   reported = each(110ms, 111ms, 1h)
   for (started, ended) in [(0ms, 10ms), (110ms, reported)] {
-    :send(poll) = scheduler.next_poll(started) else panic("nothing is ready at {started}")
-    _ = scheduler.record(Report { slave: 0, ticket: poll.ticket, outcome: :timeout }, ended)
+    _ = scheduler.record(report(start(edit scheduler, 0, started), :timeout), ended)
   }
 
   expect scheduler.next_poll(reported + 189_999us)
