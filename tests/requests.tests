@@ -32,6 +32,27 @@ test "one poll serves a slave's requests, in the place of the first" {
   expect scheduler.next_poll(405ms) == :wait(Upcoming { slave: 0, due: 1s })
 }
 
+test "slaves that are requested for the time of a wait go in the order of the list" {
+  var scheduler = after_first_round()
+  expect scheduler.next_poll(400ms) == :wait(Upcoming { slave: 0, due: 1s })
+  expect scheduler.next_poll(399ms) fails :time_went_back
+  expect scheduler.request_reading(2, 399ms) fails :time_went_back
+
+  scheduler.request_reading(2, 400ms)
+  scheduler.request_reading(1, 400ms)
+  expect_polls(edit scheduler, [1, 2], 400ms)
+  expect scheduler.next_poll(402ms) == :wait(Upcoming { slave: 0, due: 1s })
+}
+
+test "a retry serves a request that came during the poll that timed out" {
+  var scheduler = Scheduler([usual], probing)
+  poll = start(edit scheduler, 0, 0ms)
+  scheduler.request_reading(0, 5ms)
+  _ = scheduler.record(report(poll, :timeout), 10ms)
+  expect_polls(edit scheduler, [0], 10ms)
+  expect scheduler.next_poll(11ms) == :wait(Upcoming { slave: 0, due: 1s })
+}
+
 test "a poll that has started is too old to serve a request" {
   var scheduler = Scheduler([usual], probing)
   poll = start(edit scheduler, 0, 0ms)
@@ -99,6 +120,17 @@ test "a requested slave takes its turn in its usual group" {
   expect_polls(edit scheduler, [2, 0], 401ms)
 }
 
+test "an urgent slave that's requested during every poll keeps to the burst limit" {
+  sharing = Sharing { urgent: [2], burst_limit: 2, probe_share: 100 }
+  var scheduler = Scheduler.with_sharing(List.filled(3, usual), probing, sharing)
+  for index, slave in [2, 2, 0, 2, 2, 1, 2, 2, 2] {
+    now = index * 1ms
+    poll = start(edit scheduler, slave, now)
+    scheduler.request_reading(2, now)
+    _ = scheduler.record(report(poll, :reply), now + 1ms)
+  }
+}
+
 test "a requested poll that times out is retried" {
   var scheduler = after_first_round()
   scheduler.request_reading(1, 400ms)
@@ -144,6 +176,19 @@ test "a slave that dies during a request isn't probed early, and nor is one that
   expect scheduler.request_reading(0, each(10ms, 110ms - 1us, 110ms)) fails :slave_is_dead
   expect scheduler.next_poll(10ms) == :wait(Upcoming { slave: 0, due: 110ms })
   expect start(edit scheduler, 0, 110ms).is_probe
+}
+
+test "a request earns no poll if the slave dies of the one that's outstanding" {
+  var scheduler = Scheduler([frail], Probing { ..probing, replies_to_recover: 1 })
+  poll = start(edit scheduler, 0, 0ms)
+  scheduler.request_reading(0, 5ms)
+  expect scheduler.record(report(poll, :timeout), 10ms) == :dead
+  expect scheduler.next_poll(10ms) == :wait(Upcoming { slave: 0, due: 110ms })
+
+  probe = start(edit scheduler, 0, 110ms)
+  expect probe.is_probe
+  expect scheduler.record(report(probe, :reply), 111ms) == :live
+  expect scheduler.next_poll(111ms) == :wait(Upcoming { slave: 0, due: 1s })
 }
 
 test "a slave can't be requested from its death until it's back" {

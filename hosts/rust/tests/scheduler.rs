@@ -1,6 +1,10 @@
 mod heap;
 
-use std::{fmt::Debug, sync::Mutex, thread};
+use std::{
+    fmt::{Debug, Display},
+    sync::Mutex,
+    thread,
+};
 use stet_fieldbus::stet::{Error, ErrorKind, Micros};
 use stet_fieldbus::{
     Next, Outcome, Poll, Probing, Refusal, Report, RequestRefusal, Scheduler, Sharing, SlaveConfig,
@@ -376,6 +380,53 @@ fn one_poll_serves_the_requests_of_several_threads() {
     scheduler.record(&reply, now).unwrap();
     let next = scheduler.next_poll(now);
     assert!(matches!(next, Ok(Next::Wait(next)) if next.due == SLAVES[0].period));
+}
+
+#[test]
+fn each_refusal_prints_its_reason() {
+    fn text<T: Debug>(answer: Result<T, impl Display>) -> String {
+        answer.unwrap_err().to_string()
+    }
+
+    let went_back = "the time is negative, or earlier than in a previous call";
+    let slaves = SLAVES.map(|slave| SlaveConfig {
+        retries: 1,
+        ..slave
+    });
+    let mut scheduler = Scheduler::new(&slaves, &PROBING).unwrap();
+    let timeout = Report {
+        slave: 0,
+        ticket: 0,
+        outcome: Outcome::Timeout,
+    };
+    assert_eq!(
+        text(scheduler.record(&timeout, Micros::from_millis(-1))),
+        "no poll is outstanding"
+    );
+
+    let [early, now] = [4, 5].map(Micros::from_millis);
+    start(&mut scheduler, now);
+    let wrong = Report {
+        slave: 1,
+        ..timeout
+    };
+    assert_eq!(
+        text(scheduler.next_poll(early)),
+        "poll 0 of slave 0 hasn't been reported yet"
+    );
+    assert_eq!(
+        text(scheduler.record(&wrong, early)),
+        "expected a report on poll 0 of slave 0"
+    );
+    assert_eq!(
+        text(scheduler.request_reading(3, early)),
+        "the slave isn't on the bus"
+    );
+    assert_eq!(text(scheduler.record(&timeout, early)), went_back);
+    assert_eq!(text(scheduler.request_reading(0, early)), went_back);
+
+    scheduler.record(&timeout, now).unwrap();
+    assert_eq!(text(scheduler.request_reading(0, now)), "the slave is dead");
 }
 
 /// A new case would stop this from compiling, as it would a gateway that makes no requests.
