@@ -2,15 +2,16 @@
 
 pub module
 
-// About 18,000 years. It's half of a Duration's range, so a Time plus an Interval is always exact.
+// Where the clock ends, after about 18,000 years. It's half of a Duration's range, so a Time plus
+// an Interval is always exact.
 internal const longest = (1 << 59) * 1us
 
-// A reading of the gateway's monotonic clock, as the time since it started polling.
+// The time since the gateway started polling, by its monotonic clock.
 pub type Time = Duration where 0s <= it <= longest
 
 // What a gateway may give as the time. It can be negative so that the scheduler gets to refuse
 // that, since the Rust binding allocates whenever it rejects an argument itself.
-pub type Reading = Duration where it <= longest
+pub type GivenTime = Duration where it <= longest
 
 pub type Interval = Duration where 0s < it <= longest
 pub type Count = Int where it >= 1

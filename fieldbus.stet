@@ -6,7 +6,7 @@ pub module
 must not panic
 
 import ./config {
-  Count, Interval, Percent, Probing, Reading, Sharing, SlaveConfig, Time, even_sharing,
+  Count, GivenTime, Interval, Percent, Probing, Sharing, SlaveConfig, Time, even_sharing,
 }
 import ./health { Health, Outcome, final_run }
 import ./rest { end_of_rest, rest_earned }
@@ -205,7 +205,7 @@ spec fn Scheduler.is_ready(self, slave: Slave, time: Duration) -> Bool {
 spec fn goes_ahead(slave: Slave) -> Bool { slave.is_urgent and slave.monitor.health is :live }
 
 // Starts a poll of the slave whose turn it is, or else says when one will be ready.
-export fn Scheduler.next_poll(edit self, now: Reading) -> Next fails Refusal {
+export fn Scheduler.next_poll(edit self, now: GivenTime) -> Next fails Refusal {
   // **No heap.**
   claim never allocates
   claim never frees
@@ -336,7 +336,7 @@ fn Scheduler.is_other_ready(self, now: Time) -> Bool {
 }
 
 // Ends the outstanding poll. If that kills the slave or brings it back, returns its new health.
-export fn Scheduler.record(edit self, report: Report, now: Reading) -> Health? fails Refusal {
+export fn Scheduler.record(edit self, report: Report, now: GivenTime) -> Health? fails Refusal {
   // **No heap.**
   claim never allocates
   claim never frees
@@ -460,7 +460,7 @@ export fn Scheduler.record(edit self, report: Report, now: Reading) -> Health? f
 
 // Asks for a fresh reading of a live slave, which becomes due at `now` unless it was due earlier.
 // If its own poll is outstanding, it's due again when that's reported.
-export fn Scheduler.request_reading(edit self, slave: Int, now: Reading) fails RequestRefusal {
+export fn Scheduler.request_reading(edit self, slave: Int, now: GivenTime) fails RequestRefusal {
   // **No heap.**
   claim never allocates
   claim never frees

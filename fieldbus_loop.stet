@@ -230,7 +230,7 @@ export fn run_with_sharing(slaves: [SlaveConfig], probing: Probing, sharing: Sha
         }
     }
 
-    invariant any Clock.monotonic returned reading { reading - start == scheduler.latest }
+    invariant any Clock.monotonic returned time { time - start == scheduler.latest }
     invariant after Scheduler.next_poll(_, earlier) returned _ {
       (awake_since is some(since) and since <= earlier)
         or any Timer.sleep(length) returned _ { length >= 1ms }
@@ -289,7 +289,7 @@ spec fn outcomes_of(slave: Int, exchanges: [CallOf<Bus.exchange>]) -> [Outcome] 
   }
 }
 
-// Whether `now` is the time from the clock's first reading to its latest, with no wait since then.
+// Whether `now` is the time from the clock's first answer to its latest, with no wait since then.
 spec fn is_current(now: Duration) -> Bool {
   Clock.monotonic.calls.first()?.result is some(start)
     and last Clock.monotonic returned latest

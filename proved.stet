@@ -3,38 +3,38 @@
 
 part proofs/line
 
-import ./config { Count, Interval, Probing, Reading, Sharing, SlaveConfig, Time }
+import ./config { Count, GivenTime, Interval, Probing, Sharing, SlaveConfig, Time }
 import ./fieldbus { Report, Scheduler }
 import ./health { Outcome }
 import ./slave { Slave }
 
 // The longest that a poll takes, from its start to its report, in each group.
-pub data Longest { urgent: Interval, other: Interval }
+pub data SlowestPolls { urgent: Interval, other: Interval }
 
 // README.md's limit, in microseconds.
 spec fn unread_limit(
   period: Interval,
   urgent_slaves: Int,
   burst_limit: Count,
-  longest: Longest,
+  slowest: SlowestPolls,
 ) -> Int {
   period.micros()
-    + (urgent_slaves + 1) * longest.urgent.micros()
-    + urgent_slaves.ceil_div(burst_limit) * longest.other.micros()
+    + (urgent_slaves + 1) * slowest.urgent.micros()
+    + urgent_slaves.ceil_div(burst_limit) * slowest.other.micros()
 }
 
 // These are its figures for README.md's bus, without and with timeouts of urgent slaves.
-claim unread_limit(100ms, 4, 4, Longest { urgent: 8ms, other: 200ms }) == 340_000
-claim unread_limit(100ms, 4, 4, Longest { urgent: 200ms, other: 200ms }) == 1_300_000
+claim unread_limit(100ms, 4, 4, SlowestPolls { urgent: 8ms, other: 200ms }) == 340_000
+claim unread_limit(100ms, 4, 4, SlowestPolls { urgent: 200ms, other: 200ms }) == 1_300_000
 
-spec fn limit_for(scheduler: Scheduler, watched: Size, longest: Longest) -> Int {
+spec fn unread_limit_for(scheduler: Scheduler, watched: Size, slowest: SlowestPolls) -> Int {
   slave = scheduler.slaves.get(watched) else return 0
-  unread_limit(slave.config.period, urgent_count(scheduler.slaves), scheduler.burst_limit, longest)
+  unread_limit(slave.config.period, urgent_count(scheduler.slaves), scheduler.burst_limit, slowest)
 }
 
 spec fn urgent_count(slaves: [Slave]) -> Int { slaves.count(slave => slave.is_urgent) }
 
-pub data Request { slave: Int, at: Reading }
+pub data Request { slave: Int, at: GivenTime }
 
 // All that can happen around one call of `next_poll`.
 pub data Turn {
@@ -43,14 +43,14 @@ pub data Turn {
   before_poll: List<Request>,
   during_poll: List<Request>,
   outcome: Outcome,
-  // How long the poll takes, or the longest for its group if that's less.
+  // How long the poll takes, or the slowest of its group if that's quicker.
   length: Time,
 }
 
 // A gateway of any bus, which watches one of the urgent slaves.
 pub type Gateway {
   scheduler: Scheduler,
-  longest: Longest,
+  slowest: SlowestPolls,
   watched: Size,
   now: Time = 0s,
   // When the watched slave's latest poll started, unless that timed out or left it dead.
@@ -61,43 +61,43 @@ pub type Gateway {
   claim @watched < @scheduler.slaves.size and @scheduler.slaves[@watched].is_urgent
   claim @scheduler.outstanding is none and @scheduler.latest <= @now
   claim if @read_at is some(read_at) {
-    is_on_time(@scheduler, @watched, @longest, read_at, @now - @lateness)
+    is_on_time(@scheduler, @watched, @slowest, read_at, @now - @lateness)
   }
 
 pub fn Gateway.new(
   slaves: [SlaveConfig],
   probing: Probing,
   sharing: Sharing,
-  longest: Longest,
+  slowest: SlowestPolls,
   watched: Size,
 ) -> Gateway {
   require watched < slaves.size and sharing.urgent.has(watched)
 
   scheduler = Scheduler.with_sharing(slaves, probing, sharing)
-  proof starts_on_time(scheduler, watched, longest, 0s, 0s)
-  Gateway { scheduler, longest, watched }
+  proof starts_on_time(scheduler, watched, slowest, 0s, 0s)
+  Gateway { scheduler, slowest, watched }
 }
 
 // Asks for the next poll, and then waits or makes it. Returns the time from the old `read_at` to
 // the end of the turn, less the gateway's own lateness.
 pub fn Gateway.take_turn(edit self, turn: Turn) -> Duration? {
-  spec limit = limit_for(old @scheduler, old @watched, old @longest)
+  spec allowed = unread_limit_for(old @scheduler, old @watched, old @slowest)
 
   // **Fresh readings.**
   claim succeeds and match result {
-    some(unread) => unread.micros() <= limit
+    some(unread) => unread.micros() <= allowed
     none => old @read_at is none
   }
 
-  claim limit_for(@scheduler, @watched, @longest) == limit
+  claim unread_limit_for(@scheduler, @watched, @slowest) == allowed
 
   spec before = @scheduler
   started = Time(@now + turn.lateness)
   lateness = Time(@lateness + turn.lateness)
-  (polled, ended) = call_scheduler(edit @scheduler, turn, started, @longest)
+  (polled, ended) = call_scheduler(edit @scheduler, turn, started, @slowest)
 
   proof stays_on_time(
-    before, @scheduler, polled, started, ended, @watched, @longest, @read_at, lateness,
+    before, @scheduler, polled, started, ended, @watched, @slowest, @read_at, lateness,
   )
 
   unread = @read_at.map(read_at => ended - lateness - read_at)
@@ -116,12 +116,12 @@ fn call_scheduler(
   edit scheduler: Scheduler,
   turn: Turn,
   now: Time,
-  longest: Longest,
+  slowest: SlowestPolls,
 ) -> (Size?, Time) {
   proved require scheduler.outstanding is none and scheduler.latest <= now
 
   claim succeeds and scheduler.outstanding is none and scheduler.latest <= result.1
-  claim succeeds and is_turn(old scheduler, scheduler, result.0, now, result.1, longest)
+  claim succeeds and is_turn(old scheduler, scheduler, result.0, now, result.1, slowest)
   claim if succeeds
       and result.0 is some(polled)
       and scheduler.slaves[polled].monitor.health is :live {
@@ -134,7 +134,7 @@ fn call_scheduler(
     :wait(next) => (none, Time(next.due))
     :send(poll) => {
       is_urgent = scheduler.slaves[poll.slave].has_urgent_poll()
-      ended = Time(now + min(turn.length, if is_urgent { longest.urgent } else { longest.other }))
+      ended = Time(now + min(turn.length, if is_urgent { slowest.urgent } else { slowest.other }))
       make_requests(edit scheduler, turn.during_poll)
       report = Report { slave: poll.slave, ticket: poll.ticket, outcome: turn.outcome }
       _ = scheduler.record(report, ended)

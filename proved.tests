@@ -8,7 +8,7 @@ test "a slave that falls due just behind all of the others goes unread for nearl
     [idle, idle, idle, SlaveConfig { ..idle, period: 1s }, idle],
     Probing { interval: 5s, replies_to_recover: 1 },
     Sharing { urgent: [0, 1, 2, 3], burst_limit, probe_share: 100 },
-    Longest { urgent: 8ms, other: 200ms },
+    SlowestPolls { urgent: 8ms, other: 200ms },
     watched: 3,
   )
 
@@ -35,7 +35,7 @@ test "a gateway's own lateness isn't counted, and nor is the wait after a timeou
     [SlaveConfig { period: 100ms, timeout: 8ms, retries: 3 }],
     Probing { interval: 5s, replies_to_recover: 1 },
     Sharing { urgent: [0], burst_limit: 1, probe_share: 100 },
-    Longest { urgent: 8ms, other: 8ms },
+    SlowestPolls { urgent: 8ms, other: 8ms },
     watched: 0,
   )
   expect gateway.take_turn(prompt) == 8ms

@@ -5,8 +5,8 @@
 part of proved
 
 // The longest that it takes to poll a line of urgent slaves, after a burst of this many polls.
-spec fn time_to_poll(line: Int, burst: Int, burst_limit: Count, longest: Longest) -> Int {
-  line * longest.urgent.micros() + (line - 1 + burst) / burst_limit * longest.other.micros()
+spec fn time_to_poll(line: Int, burst: Int, burst_limit: Count, slowest: SlowestPolls) -> Int {
+  line * slowest.urgent.micros() + (line - 1 + burst) / burst_limit * slowest.other.micros()
 }
 
 // How many urgent slaves are due by `time`, or could yet be, with the scheduler's clock at
@@ -27,15 +27,15 @@ spec fn is_due_within_period(slave: Slave, read_at: Time) -> Bool {
 spec fn is_on_time(
   scheduler: Scheduler,
   watched: Size,
-  longest: Longest,
+  slowest: SlowestPolls,
   read_at: Time,
   now: Duration,
 ) -> Bool {
   slave = scheduler.slaves.get(watched) else return false
   line = line_size(scheduler.slaves, scheduler.latest, read_at + slave.config.period)
-  needed = time_to_poll(line, scheduler.burst, scheduler.burst_limit, longest)
+  needed = time_to_poll(line, scheduler.burst, scheduler.burst_limit, slowest)
   is_due_within_period(slave, read_at)
-    and (now - read_at).micros() + needed <= limit_for(scheduler, watched, longest)
+    and (now - read_at).micros() + needed <= unread_limit_for(scheduler, watched, slowest)
 }
 
 spec fn is_after_requests(before: Scheduler, after: Scheduler) -> Bool {
@@ -67,7 +67,7 @@ spec fn is_turn(
   polled: Size?,
   started: Time,
   ended: Time,
-  longest: Longest,
+  slowest: SlowestPolls,
 ) -> Bool {
   is_only_polled(before, after, polled) and match polled {
     none => {
@@ -81,7 +81,7 @@ spec fn is_turn(
         and after.latest == ended
         and after.slaves[index].due >= started
         and if before.slaves[index].has_urgent_poll() {
-          ended - started <= longest.urgent
+          ended - started <= slowest.urgent
             and after.burst <= before.burst + 1
             and every slave in before.slaves {
               if slave.has_urgent_poll() and slave.due < before.latest {
@@ -89,7 +89,7 @@ spec fn is_turn(
               }
             }
         } else {
-          ended - started <= longest.other and after.burst == 0 and every slave in before.slaves {
+          ended - started <= slowest.other and after.burst == 0 and every slave in before.slaves {
             if slave.has_urgent_poll() and slave.due <= started {
               before.burst == before.burst_limit
             }
@@ -103,16 +103,16 @@ spec fn is_turn(
 proof fn starts_on_time(
   scheduler: Scheduler,
   watched: Size,
-  longest: Longest,
+  slowest: SlowestPolls,
   read_at: Time,
   now: Time,
 ) {
   require watched < scheduler.slaves.size
     and is_due_within_period(scheduler.slaves[watched], read_at)
-  require now - read_at <= longest.urgent
-    or (now - read_at <= longest.other and scheduler.burst == 0)
+  require now - read_at <= slowest.urgent
+    or (now - read_at <= slowest.other and scheduler.burst == 0)
 
-  claim is_on_time(scheduler, watched, longest, read_at, now)
+  claim is_on_time(scheduler, watched, slowest, read_at, now)
 }
 
 // Each turn ends within the limit, and leaves time for the watched slave's next poll.
@@ -123,31 +123,31 @@ proof fn stays_on_time(
   started: Time,
   ended: Time,
   watched: Size,
-  longest: Longest,
+  slowest: SlowestPolls,
   last_read: Time?,
   lateness: Time,
 ) {
-  require is_turn(before, after, polled, started, ended, longest) and before.latest <= started
+  require is_turn(before, after, polled, started, ended, slowest) and before.latest <= started
   require watched < before.slaves.size
   require if last_read is some(read_at) {
-    is_on_time(before, watched, longest, read_at, started - lateness)
+    is_on_time(before, watched, slowest, read_at, started - lateness)
   }
 
-  claim limit_for(after, watched, longest) == limit_for(before, watched, longest)
+  claim unread_limit_for(after, watched, slowest) == unread_limit_for(before, watched, slowest)
   claim if last_read is some(read_at) {
-    (ended - lateness - read_at).micros() <= limit_for(before, watched, longest)
+    (ended - lateness - read_at).micros() <= unread_limit_for(before, watched, slowest)
       and if polled != watched {
-        is_on_time(after, watched, longest, read_at, ended - lateness)
+        is_on_time(after, watched, slowest, read_at, ended - lateness)
       }
   }
 
   claim if polled == watched and is_due_within_period(after.slaves[watched], started) {
-    is_on_time(after, watched, longest, started, ended)
+    is_on_time(after, watched, slowest, started, ended)
   }
 
   same_urgent_count(before.slaves, after.slaves)
   if polled == watched and is_due_within_period(after.slaves[watched], started) {
-    starts_on_time(after, watched, longest, started, ended)
+    starts_on_time(after, watched, slowest, started, ended)
   }
 
   read_at = last_read else return
@@ -155,18 +155,18 @@ proof fn stays_on_time(
   line = line_size(before.slaves, before.latest, due_by)
   line_after = line_size(after.slaves, after.latest, due_by)
   everyone = urgent_count(before.slaves)
-  limit = before.burst_limit
+  burst_limit = before.burst_limit
   line_is_bounded(before.slaves, watched, before.latest, due_by)
   if polled != watched {
     line_is_bounded(after.slaves, watched, after.latest, due_by)
     if started <= due_by {
-      any_line_fits(line_after, after.burst, everyone, limit, longest)
+      any_line_fits(line_after, after.burst, everyone, burst_limit, slowest)
     } else {
       line_shrinks(before.slaves, before.latest, after.slaves, after.latest, due_by, polled else 0)
-      poll_makes_progress(line, before.burst, line_after, after.burst, limit, longest)
+      poll_makes_progress(line, before.burst, line_after, after.burst, burst_limit, slowest)
     }
   } else {
-    prove time_to_poll(line, before.burst, limit, longest) >= longest.urgent.micros()
+    prove time_to_poll(line, before.burst, burst_limit, slowest) >= slowest.urgent.micros()
   }
 }
 
@@ -177,18 +177,18 @@ proof fn poll_makes_progress(
   line_after: Int,
   burst_after: Int,
   burst_limit: Count,
-  longest: Longest,
+  slowest: SlowestPolls,
 ) {
   require 1 <= line_after <= line and burst >= 0 and burst_after >= 0
 
   claim if line_after < line and burst_after <= burst + 1 {
-    time_to_poll(line_after, burst_after, burst_limit, longest) + longest.urgent.micros()
-      <= time_to_poll(line, burst, burst_limit, longest)
+    time_to_poll(line_after, burst_after, burst_limit, slowest) + slowest.urgent.micros()
+      <= time_to_poll(line, burst, burst_limit, slowest)
   }
 
   claim if burst == burst_limit and burst_after == 0 {
-    time_to_poll(line_after, burst_after, burst_limit, longest) + longest.other.micros()
-      <= time_to_poll(line, burst, burst_limit, longest)
+    time_to_poll(line_after, burst_after, burst_limit, slowest) + slowest.other.micros()
+      <= time_to_poll(line, burst, burst_limit, slowest)
   }
 }
 
@@ -222,14 +222,14 @@ proof fn any_line_fits(
   burst: Int,
   urgent_slaves: Int,
   burst_limit: Count,
-  longest: Longest,
+  slowest: SlowestPolls,
 ) {
   require 1 <= line <= urgent_slaves and 0 <= burst <= burst_limit
 
-  claim time_to_poll(line, burst, burst_limit, longest)
-      + (if burst == 0 { longest.other.micros() } else { 0 })
-    <= urgent_slaves * longest.urgent.micros()
-      + urgent_slaves.ceil_div(burst_limit) * longest.other.micros()
+  claim time_to_poll(line, burst, burst_limit, slowest)
+      + (if burst == 0 { slowest.other.micros() } else { 0 })
+    <= urgent_slaves * slowest.urgent.micros()
+      + urgent_slaves.ceil_div(burst_limit) * slowest.other.micros()
 }
 
 proof fn line_is_bounded(slaves: [Slave], watched: Size, latest: Time, time: Duration) {

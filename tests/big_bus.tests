@@ -92,7 +92,7 @@ test "a request for a slave behind the cut is refused, whether its probe is due 
 }
 
 // What README.md promises the urgent slaves of this bus.
-const limit = 340ms
+const unread_limit = 340ms
 
 test "urgent slaves are read within the limit when the cut comes at a bad time" {
   (cut_at, other_period, polls) =
@@ -100,14 +100,14 @@ test "urgent slaves are read within the limit when the cut comes at a bad time" 
   var gateway = Gateway(:cut_at(cut_at), other_period)
   gateway.play(1m)
   expect gateway.starts(3, from: polls[0])[..2] == polls
-  expect gateway.longest_urgent_gap() + reply_takes <= limit
+  expect gateway.longest_urgent_gap() + reply_takes <= unread_limit
 }
 
 test "urgent slaves are read within the limit when the cable is loose" {
   var gateway = Gateway(:loose(random.new(1)))
   gateway.play(10m)
   expect gateway.longest_urgent_gap() == 320ms
-  expect gateway.longest_urgent_gap() + reply_takes <= limit
+  expect gateway.longest_urgent_gap() + reply_takes <= unread_limit
 }
 
 test "an urgent slave that's silent for a second waits its turn among the dead" {
