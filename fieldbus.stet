@@ -10,7 +10,7 @@ import ./config {
 }
 import ./health { Health, Outcome, final_run }
 import ./rest { end_of_rest, rest_earned }
-import ./slave { Slave }
+import ./slave { Group, Slave }
 
 // A poll for the gateway to send now.
 pub data Poll {
@@ -180,19 +180,22 @@ spec fn is_due_first(slaves: [Slave], first: Int) -> Bool {
 // that was due with it is earlier in the list.
 spec fn Scheduler.is_first_in_line(self, first: Int, time: Duration) -> Bool {
   0 <= first < @slaves.size and @is_ready(@slaves[first], time) and every index, other in @slaves {
-    if @is_ready(other, time) and goes_ahead(other) == goes_ahead(@slaves[first]) {
+    if @is_ready(other, time) and group_of(other) == group_of(@slaves[first]) {
       if index < first { @slaves[first].due < other.due } else { @slaves[first].due <= other.due }
     }
   }
 }
 
 // Whether a ready slave of this group may go at `time`, after a burst of this many urgent polls.
-spec fn Scheduler.is_turn_of(self, is_urgent: Bool, time: Duration, burst: Int) -> Bool {
-  if @has_ready(not is_urgent, time) { is_urgent == (burst < @burst_limit) } else { true }
+spec fn Scheduler.is_turn_of(self, group: Group, time: Duration, burst: Int) -> Bool {
+  match group {
+    :urgent => burst < @burst_limit or not @has_ready(:other, time)
+    :other => burst >= @burst_limit or not @has_ready(:urgent, time)
+  }
 }
 
-spec fn Scheduler.has_ready(self, is_urgent: Bool, time: Duration) -> Bool {
-  any slave in @slaves { @is_ready(slave, time) and goes_ahead(slave) == is_urgent }
+spec fn Scheduler.has_ready(self, group: Group, time: Duration) -> Bool {
+  any slave in @slaves { @is_ready(slave, time) and group_of(slave) == group }
 }
 
 spec fn Scheduler.is_ready(self, slave: Slave, time: Duration) -> Bool {
@@ -201,8 +204,9 @@ spec fn Scheduler.is_ready(self, slave: Slave, time: Duration) -> Bool {
   slave.due <= time and not is_held
 }
 
-// Whether the slave is in the urgent group.
-spec fn goes_ahead(slave: Slave) -> Bool { slave.is_urgent and slave.monitor.health is :live }
+spec fn group_of(slave: Slave) -> Group {
+  if slave.is_urgent and slave.monitor.health is :live { :urgent } else { :other }
+}
 
 // Starts a poll of the slave whose turn it is, or else says when one will be ready.
 export fn Scheduler.next_poll(edit self, now: GivenTime) -> Next fails Refusal {
@@ -254,19 +258,19 @@ export fn Scheduler.next_poll(edit self, now: GivenTime) -> Next fails Refusal {
 
   claim if succeeds and result is :send(poll) {
     @is_first_in_line(poll.slave, now)
-      and @is_turn_of(goes_ahead(@slaves[poll.slave]), now, old @burst)
+      and @is_turn_of(group_of(@slaves[poll.slave]), now, old @burst)
   }
 
   claim if succeeds and result is :wait(next) {
     @is_first_in_line(next.slave, next.due)
-      and @is_turn_of(goes_ahead(@slaves[next.slave]), next.due, @burst)
+      and @is_turn_of(group_of(@slaves[next.slave]), next.due, @burst)
       and every slave in @slaves { not @is_ready(slave, next.due - 1us) }
   }
 
   // The burst counts the urgent polls that start while another poll is ready.
   claim if succeeds and result is :send(poll) {
-    spec passes = if @has_ready(is_urgent: false, time: now) { 1 } else { 0 }
-    @burst == if goes_ahead(@slaves[poll.slave]) { old @burst + passes } else { 0 }
+    spec passes = if @has_ready(:other, now) { 1 } else { 0 }
+    @burst == if group_of(@slaves[poll.slave]) is :urgent { old @burst + passes } else { 0 }
   } else {
     @burst == old @burst
   }
@@ -307,7 +311,7 @@ export fn Scheduler.next_poll(edit self, now: GivenTime) -> Next fails Refusal {
   ready_at = chosen.ready_at(@rest_ends)
   if now < ready_at { return :wait(Upcoming { slave: index, due: ready_at }) }
 
-  if not chosen.has_urgent_poll() { @burst = 0 } else if @is_other_ready(now) { @burst += 1 }
+  if chosen.group() is :other { @burst = 0 } else if @is_other_ready(now) { @burst += 1 }
 
   is_probe = chosen.monitor.health is :dead
   poll = Poll { slave: index, ticket: @next_ticket, timeout: chosen.config.timeout, is_probe }
@@ -323,16 +327,16 @@ fn Scheduler.next_slave(self, now: Time) -> Size {
   // This gives the same answer in half the time.
   if @is_even { return @slaves.find_min_by(slave => slave.due) else never }
 
-  is_urgent_turn = @burst < @burst_limit
+  turn: Group = if @burst < @burst_limit { :urgent } else { :other }
   @slaves.find_min_by(slave => {
     starts = max(slave.ready_at(@rest_ends), now)
-    (starts, slave.has_urgent_poll() != is_urgent_turn, slave.due)
+    (starts, slave.group() != turn, slave.due)
   }) else never
 }
 
-// Whether a poll that isn't urgent is ready.
+// Whether a slave of the other group is ready.
 fn Scheduler.is_other_ready(self, now: Time) -> Bool {
-  @slaves.any(slave => not slave.has_urgent_poll() and slave.ready_at(@rest_ends) <= now)
+  @slaves.any(slave => slave.group() is :other and slave.ready_at(@rest_ends) <= now)
 }
 
 // Ends the outstanding poll. If that kills the slave or brings it back, returns its new health.

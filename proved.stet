@@ -133,8 +133,12 @@ fn call_scheduler(
   match scheduler.next_poll(now) {
     :wait(next) => (none, Time(next.due))
     :send(poll) => {
-      is_urgent = scheduler.slaves[poll.slave].has_urgent_poll()
-      ended = Time(now + min(turn.length, if is_urgent { slowest.urgent } else { slowest.other }))
+      at_most = match scheduler.slaves[poll.slave].group() {
+        :urgent => slowest.urgent
+        :other => slowest.other
+      }
+
+      ended = Time(now + min(turn.length, at_most))
       make_requests(edit scheduler, turn.during_poll)
       report = Report { slave: poll.slave, ticket: poll.ticket, outcome: turn.outcome }
       _ = scheduler.record(report, ended)

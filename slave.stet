@@ -3,9 +3,17 @@
 import ./config { Probing, SlaveConfig, Time }
 import ./health { Monitor, Outcome }
 
+// The two groups that take turns on the bus.
+pub type Group =
+  // The urgent slaves, while they're live.
+  | urgent
+  // All of the others. An urgent slave is one of these while it's dead.
+  | other
+
 pub type Slave {
   pub readonly config: SlaveConfig,
   pub readonly probing: Probing,
+  // Whether the settings name it as urgent.
   pub readonly is_urgent: Bool,
   pub readonly monitor: Monitor,
   // The earliest time for its next poll.
@@ -26,8 +34,9 @@ pub fn Slave.new(config: SlaveConfig, probing: Probing, is_urgent: Bool = false)
   Slave { config, probing, is_urgent, monitor }
 }
 
-// An urgent slave's probes aren't urgent.
-pub fn Slave.has_urgent_poll(self) -> Bool { @is_urgent and @monitor.health is :live }
+pub fn Slave.group(self) -> Group {
+  if @is_urgent and @monitor.health is :live { :urgent } else { :other }
+}
 
 // The earliest time that it's due and isn't held.
 pub fn Slave.ready_at(self, rest_ends: Time) -> Duration {

@@ -20,7 +20,7 @@ spec fn is_in_line(slave: Slave, latest: Time, time: Duration) -> Bool {
 }
 
 spec fn is_due_within_period(slave: Slave, read_at: Time) -> Bool {
-  slave.has_urgent_poll() and slave.due <= read_at + slave.config.period
+  slave.group() is :urgent and slave.due <= read_at + slave.config.period
 }
 
 // Whether there's still time at `now` to poll the watched slave, and all that may go ahead of it.
@@ -72,7 +72,7 @@ spec fn is_turn(
   is_only_polled(before, after, polled) and match polled {
     none => {
       after.latest == started and after.burst == before.burst and every slave in before.slaves {
-        if slave.has_urgent_poll() { started < ended <= slave.due }
+        if slave.group() is :urgent { started < ended <= slave.due }
       }
     }
     some(index) => {
@@ -80,17 +80,17 @@ spec fn is_turn(
         and started <= ended
         and after.latest == ended
         and after.slaves[index].due >= started
-        and if before.slaves[index].has_urgent_poll() {
+        and if before.slaves[index].group() is :urgent {
           ended - started <= slowest.urgent
             and after.burst <= before.burst + 1
             and every slave in before.slaves {
-              if slave.has_urgent_poll() and slave.due < before.latest {
+              if slave.group() is :urgent and slave.due < before.latest {
                 before.slaves[index].due <= slave.due
               }
             }
         } else {
           ended - started <= slowest.other and after.burst == 0 and every slave in before.slaves {
-            if slave.has_urgent_poll() and slave.due <= started {
+            if slave.group() is :urgent and slave.due <= started {
               before.burst == before.burst_limit
             }
           }

@@ -10,6 +10,7 @@ import ../fieldbus_loop { Bus, run, run_with_sharing }
 // Times are a few milliseconds, so that ties and overloads are common.
 type Small = Int where 1 <= it <= 4
 data Device { period: Small, timeout: Small, retries: Small, is_urgent: Bool }
+type Group = urgent | other
 data Settings { burst_limit: Small, share: Percent }
 data Turn { pause: Small?, length: Small?, outcome: Outcome, is_misreported: Bool, sleeps: Bool }
 data Logged { slave: Int, started: Duration, ended: Duration, outcome: Outcome }
@@ -116,8 +117,9 @@ fn Model.refusal(self, slave: Int, now: Duration) -> RequestRefusal? {
   none
 }
 
-fn Model.is_urgent(self, slave: Int) -> Bool {
-  @settings is not none and @devices[slave].is_urgent and @health(slave) is :live
+fn Model.group(self, slave: Int) -> Group {
+  is_named = @settings is not none and @devices[slave].is_urgent
+  if is_named and @health(slave) is :live { :urgent } else { :other }
 }
 
 fn Model.is_held(self, slave: Int, now: Duration) -> Bool {
@@ -127,18 +129,16 @@ fn Model.is_held(self, slave: Int, now: Duration) -> Bool {
 }
 
 // The slaves of one group that are ready, with the one that has been due longest first.
-fn Model.ready(self, now: Duration, is_urgent: Bool) -> List<Int> {
+fn Model.ready(self, now: Duration, group: Group) -> List<Int> {
   List
     .filled_by(@devices.size, slave => Int(slave))
-    .filter(
-      slave => @due(slave) <= now and not @is_held(slave, now) and @is_urgent(slave) == is_urgent
-    )
+    .filter(slave => @due(slave) <= now and not @is_held(slave, now) and @group(slave) == group)
     .sorted_by(slave => @due(slave))
 }
 
 fn Model.whose_turn(self, now: Duration) -> Int? {
-  if @passed == @settings?.burst_limit { return @ready(now, is_urgent: false)[0] }
-  @ready(now, is_urgent: true).first() else @ready(now, is_urgent: false).first()
+  if @passed == @settings?.burst_limit { return @ready(now, :other)[0] }
+  @ready(now, :urgent).first() else @ready(now, :other).first()
 }
 
 // The slave of the next poll, and the first time from `now` on that it can start.
@@ -152,9 +152,9 @@ fn Model.next(self, now: Duration) -> (Int, Duration) {
 }
 
 fn Model.add(edit self, poll: Logged) {
-  if not @is_urgent(poll.slave) {
+  if @group(poll.slave) is :other {
     @passed = 0
-  } else if not @ready(poll.started, is_urgent: false).is_empty() {
+  } else if not @ready(poll.started, :other).is_empty() {
     @passed += 1
   }
 
