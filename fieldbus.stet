@@ -1,6 +1,10 @@
 // Schedules a fieldbus master's polls of its slaves. The gateway keeps the clock and the bus.
+//
+// The claims here are headed by their rules' names in NOTES.md, and rules.stet spells them out.
 
 pub module
+
+part rules
 
 // A panic would cost the gateway its scheduler.
 must not panic
@@ -169,45 +173,6 @@ spec fn Scheduler.is_new(self, slaves: [SlaveConfig], probing: Probing) -> Bool 
     }
 }
 
-// Whether no slave is due before this one, and none that's due with it is earlier in the list.
-spec fn is_due_first(slaves: [Slave], first: Int) -> Bool {
-  0 <= first < slaves.size and every index, other in slaves {
-    if index < first { slaves[first].due < other.due } else { slaves[first].due <= other.due }
-  }
-}
-
-// Whether this slave is ready at `time`, no ready slave of its group was due before it, and none
-// that was due with it is earlier in the list.
-spec fn Scheduler.is_first_in_line(self, first: Int, time: Duration) -> Bool {
-  0 <= first < @slaves.size and @is_ready(@slaves[first], time) and every index, other in @slaves {
-    if @is_ready(other, time) and group_of(other) == group_of(@slaves[first]) {
-      if index < first { @slaves[first].due < other.due } else { @slaves[first].due <= other.due }
-    }
-  }
-}
-
-// Whether a ready slave of this group may go at `time`, after a burst of this many urgent polls.
-spec fn Scheduler.is_turn_of(self, group: Group, time: Duration, burst: Int) -> Bool {
-  match group {
-    :urgent => burst < @burst_limit or not @has_ready(:other, time)
-    :other => burst >= @burst_limit or not @has_ready(:urgent, time)
-  }
-}
-
-spec fn Scheduler.has_ready(self, group: Group, time: Duration) -> Bool {
-  any slave in @slaves { @is_ready(slave, time) and group_of(slave) == group }
-}
-
-spec fn Scheduler.is_ready(self, slave: Slave, time: Duration) -> Bool {
-  spec is_held =
-    slave.monitor.health is :dead and slave.monitor.history.last() == :timeout and time < @rest_ends
-  slave.due <= time and not is_held
-}
-
-spec fn group_of(slave: Slave) -> Group {
-  if slave.is_urgent and slave.monitor.health is :live { :urgent } else { :other }
-}
-
 // Starts a poll of the slave whose turn it is, or else says when one will be ready.
 export fn Scheduler.next_poll(edit self, now: GivenTime) -> Next fails Refusal {
   // **No heap.**
@@ -220,87 +185,23 @@ export fn Scheduler.next_poll(edit self, now: GivenTime) -> Next fails Refusal {
     none => if now < old @latest { fails :time_went_back } else { succeeds }
   }
 
-  claim if fails { identical(self, old self) }
-  claim if succeeds {
-    @outstanding == if result is :send(poll) { poll } else { none }
-  }
-
-  claim if succeeds { @latest == now and identical(@slaves, old @slaves) }
-  claim if succeeds and result is :send(_) { not @is_requested_again }
-  claim @burst_limit == old @burst_limit and @probe_share == old @probe_share
-
-  // Each of the first 2^64 polls gets a new ticket, so a late report can't pass for a later poll's.
-  claim if succeeds and result is :send(poll) {
-    @tickets == old @tickets + [poll.ticket]
-      and if (old @tickets).size < 1 << 64 { not (old @tickets).has(poll.ticket) }
-  } else {
-    @tickets == old @tickets
-  }
+  claim if succeeds { is_outstanding_with_new_ticket(result, old self, self) }
 
   // **Slow probes.**
-  claim if succeeds and result is :send(poll) {
-    spec slave = @slaves[poll.slave]
-    poll.timeout == slave.config.timeout
-      and poll.is_probe == (slave.monitor.health is :dead)
-      and if poll.is_probe { now - slave.last_ended >= slave.probing.interval }
-  }
+  claim if succeeds and result is :send(poll) { @keeps_probes_slow(poll, now) }
 
   // **Rests.**
-  claim @rest_ends == old @rest_ends
-  claim if succeeds and result is :send(poll) and poll.is_probe and now < @rest_ends {
-    @slaves[poll.slave].monitor.history.last() == :reply
-  }
+  claim if succeeds { @holds_just_the_silent(result, now) }
 
   // **Fair turns.**
-  claim if succeeds {
-    (result is :send(_)) == any slave in @slaves { @is_ready(slave, now) }
-  }
+  claim if succeeds { (old self).is_fair(result, now) }
+  claim if succeeds { @burst == (old self).burst_after(result, now) }
 
-  claim if succeeds and result is :send(poll) {
-    @is_first_in_line(poll.slave, now)
-      and @is_turn_of(group_of(@slaves[poll.slave]), now, old @burst)
-  }
+  // **Requests.** Those that came before a poll started earn no second one.
+  claim if succeeds and result is :send(_) { not @is_requested_again }
 
-  claim if succeeds and result is :wait(next) {
-    @is_first_in_line(next.slave, next.due)
-      and @is_turn_of(group_of(@slaves[next.slave]), next.due, @burst)
-      and every slave in @slaves { not @is_ready(slave, next.due - 1us) }
-  }
-
-  // The burst counts the urgent polls that start while another poll is ready.
-  claim if succeeds and result is :send(poll) {
-    spec passes = if @has_ready(:other, now) { 1 } else { 0 }
-    @burst == if group_of(@slaves[poll.slave]) is :urgent { old @burst + passes } else { 0 }
-  } else {
-    @burst == old @burst
-  }
-
-  // With no urgent slave and a share of 100, only the due times decide.
-  claim if succeeds and @probe_share == 100 and not @slaves.any(slave => slave.is_urgent) {
-    match result {
-      :send(poll) => is_due_first(@slaves, poll.slave) and @slaves[poll.slave].due <= now
-      :wait(next) => is_due_first(@slaves, next.slave) and now < next.due == @slaves[next.slave].due
-    }
-  }
-
-  // Silent slaves cost a working one no idle time: no wait runs past its due time.
-  claim if succeeds and result is :wait(next) {
-    now < next.due and every slave in @slaves {
-      if slave.monitor.health is :live or slave.monitor.history.last() == :reply {
-        next.due <= slave.due
-      }
-    }
-  }
-
-  // A live urgent slave that's due is never passed over twice in a row, since only an urgent poll
-  // leaves the burst above 0.
-  claim if succeeds
-      and result is :send(poll)
-      and (poll.is_probe or not @slaves[poll.slave].is_urgent) {
-    @burst == 0 and every slave in @slaves {
-      if slave.is_urgent and slave.monitor.health is :live and slave.due <= now { old @burst > 0 }
-    }
-  }
+  // Nothing else changes, except that the time is accepted.
+  claim if fails { identical(self, old self) } else { is_after_choosing(old self, self, now) }
 
   if @outstanding is some(poll) { fail :bus_busy(poll) }
   if now < @latest { fail :time_went_back }
