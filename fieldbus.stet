@@ -242,6 +242,11 @@ fn Scheduler.is_other_ready(self, now: Time) -> Bool {
 
 // Ends the outstanding poll. If that kills the slave or brings it back, returns its new health.
 export fn Scheduler.record(edit self, report: Report, now: GivenTime) -> Health? fails Refusal {
+  // No call moves the clock while a poll is outstanding.
+  spec poll_started = old @latest
+  spec slave = report.slave
+  spec before = (old @slaves)[slave]
+
   // **No heap.**
   claim never allocates
   claim never frees
@@ -252,106 +257,46 @@ export fn Scheduler.record(edit self, report: Report, now: GivenTime) -> Health?
     some(poll) if report.slave != poll.slave or report.ticket != poll.ticket => {
       fails :wrong_poll(expected) and expected == poll
     }
-    some(_) => if now < old @latest { fails :time_went_back } else { succeeds }
+    some(_) => if now < poll_started { fails :time_went_back } else { succeeds }
   }
 
-  claim if fails { identical(self, old self) } else { @outstanding is none and @latest == now }
+  claim if succeeds { @outstanding is none }
 
-  // Only the slave that was polled changes.
-  claim @tickets == old @tickets and @burst == old @burst
-  claim @burst_limit == old @burst_limit and @probe_share == old @probe_share
-  claim @slaves.size == (old @slaves).size
-  claim every index, slave in @slaves {
-    index == report.slave or identical(slave, (old @slaves)[index])
-  }
-
-  spec before = (old @slaves)[report.slave]
-
+  // **Death** and **Recovery.**
   claim if succeeds {
-    spec after = @slaves[report.slave]
-    after.config == before.config
-      and after.probing == before.probing
-      and after.is_urgent == before.is_urgent
-      and after.last_ended == now
-      and after.monitor.history == before.monitor.history + [report.outcome]
+    is_health_counted(before, @slaves[slave], report.outcome, result)
   }
 
-  // **Death.**
-  claim if succeeds and before.monitor.health is :live {
-    spec after = @slaves[report.slave].monitor
-    spec dies = final_run(after.history, :timeout) == before.config.retries
-    if dies {
-      after.health is :dead and result == :dead
-    } else {
-      after.health is :live and result is none
-    }
-  }
+  // **Slow probes.** The interval runs from now.
+  claim if succeeds { @slaves[slave].last_ended == now }
 
-  // **Recovery.**
-  claim if succeeds and before.monitor.health is :dead {
-    spec after = @slaves[report.slave].monitor
-    spec recovers = final_run(after.history, :reply) == before.probing.replies_to_recover
-    if recovers {
-      after.health is :live and result == :live
-    } else {
-      after.health is :dead and result is none
-    }
-  }
-
-  // **Fair turns.** The slave goes behind all of its group that were due before its poll started.
-  // If it's live, it isn't put off for more than a period, and after a reply it rests until a later
-  // period, unless it has been requested again.
+  // **Rests.**
   claim if succeeds {
-    spec after = @slaves[report.slave]
-    after.due >= old @latest
-      and (after.monitor.health is :dead or after.due - now <= before.config.period)
+    @rest_ends.micros() == (old self).rest_end_after(before, report.outcome, now)
   }
 
-  claim if succeeds and report.outcome is :reply and @slaves[report.slave].monitor.health is :live {
-    old @is_requested_again
-      or @slaves[report.slave].due / before.config.period > old @latest / before.config.period
-  }
-
-  // **When it's next due.** After a reply, that's the first multiple of its period that's later
-  // than the poll's start. If it has been requested again and that's still to come, it's due now.
+  // **Due times.**
   claim if succeeds {
-    spec after = @slaves[report.slave]
-    spec period = before.config.period
-    if after.monitor.health is :dead {
-      after.due - now == before.probing.interval
-    } else if report.outcome is :timeout {
-      after.due == now
-    } else if old @is_requested_again and now / period == old @latest / period {
-      after.due == now
-    } else {
-      after.due % period == 0s and after.due - period <= old @latest < after.due
-    }
+    is_next_due(@slaves[slave], report.outcome, poll_started, now, old @is_requested_again)
   }
 
-  // A request that came too late for this poll isn't lost.
-  claim if succeeds and old @is_requested_again and @slaves[report.slave].monitor.health is :live {
-    @slaves[report.slave].due <= now
+  // **Requests.** One that came too late for this poll isn't lost.
+  claim if succeeds and old @is_requested_again and @slaves[slave].monitor.health is :live {
+    @slaves[slave].due <= now
   }
 
-  // **Rests.** Only a probe that times out earns one.
-  claim if succeeds and before.monitor.health is :dead and report.outcome is :timeout {
-    spec starts = if now < old @rest_ends { old @rest_ends } else { now }
-    @rest_ends.micros()
-      == min(starts.micros() + rest_earned(before.config.timeout, @probe_share), 1 << 59)
-  } else {
-    @rest_ends == old @rest_ends
-  }
-
-  // No report cuts a rest short.
-  claim @rest_ends >= old @rest_ends
+  // Nothing else changes, except that the time is accepted.
+  claim if fails { identical(self, old self) }
+  claim if succeeds { is_after_recording(old self, self, slave, now) }
 
   poll = @outstanding else fail :nothing_outstanding
   if report.slave != poll.slave or report.ticket != poll.ticket { fail :wrong_poll(poll) }
   if now < @latest { fail :time_went_back }
 
+  started = @latest
   edit polled = @slaves[poll.slave]
   health_before = polled.monitor.health
-  polled.record(report.outcome, started: @latest, ended: now)
+  polled.record(report.outcome, started, ended: now)
   if @is_requested_again { polled.bring_forward(now) }
   if health_before is :dead and report.outcome is :timeout {
     @rest_ends = end_of_rest(max(@rest_ends, now), polled.config.timeout, @probe_share)

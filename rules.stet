@@ -20,6 +20,24 @@ spec fn is_outstanding_with_new_ticket(next: Next, before: Scheduler, after: Sch
   }
 }
 
+// ## Death and Recovery
+
+// Whether the outcome has joined the slave's history, and its health has changed just if that
+// completes the run that it takes. `change` has to be the new health if so, and otherwise none.
+spec fn is_health_counted(before: Slave, after: Slave, outcome: Outcome, change: Health?) -> Bool {
+  history = after.monitor.history
+  health: Health = match before.monitor.health {
+    :live => if final_run(history, :timeout) == before.config.retries { :dead } else { :live }
+    :dead => {
+      if final_run(history, :reply) == before.probing.replies_to_recover { :live } else { :dead }
+    }
+  }
+
+  history == before.monitor.history + [outcome]
+    and after.monitor.health == health
+    and if health == before.monitor.health { change is none } else { change == health }
+}
+
 // ## Slow probes
 
 // Whether the poll has its slave's timeout, and is a probe just if that slave is dead. A probe has
@@ -46,6 +64,14 @@ spec fn Scheduler.holds_just_the_silent(self, next: Next, now: Duration) -> Bool
       }
     }
   }
+}
+
+// When the rest ends after a report on this slave, in microseconds. Only a probe that times out
+// earns one, which is added to any that's running, and is cut at the clock's end.
+spec fn Scheduler.rest_end_after(self, polled: Slave, outcome: Outcome, now: Duration) -> Int {
+  if polled.monitor.health is :live or outcome is :reply { return @rest_ends.micros() }
+  starts = if now < @rest_ends { @rest_ends } else { now }
+  min(starts.micros() + rest_earned(polled.config.timeout, @probe_share), 1 << 59)
 }
 
 // ## Fair turns
@@ -143,6 +169,30 @@ spec fn is_due_first(slaves: [Slave], first: Int) -> Bool {
   }
 }
 
+// ## Due times
+
+// Whether a slave is due when it should be, after a poll with this outcome and these times.
+spec fn is_next_due(
+  slave: Slave,
+  outcome: Outcome,
+  started: Duration,
+  ended: Duration,
+  is_requested_again: Bool,
+) -> Bool {
+  period = slave.config.period
+  if slave.monitor.health is :dead {
+    slave.due - ended == slave.probing.interval
+  } else if outcome is :timeout {
+    slave.due == ended
+  } else if is_requested_again and ended / period == started / period {
+    // Its next period is still to come, so the request makes it due sooner.
+    slave.due == ended
+  } else {
+    // That's the first multiple of its period that's later than the poll's start.
+    slave.due % period == 0s and slave.due - period <= started < slave.due
+  }
+}
+
 // ## What stays unchanged
 
 // Whether only the clock, the outstanding poll, the tickets and the burst differ.
@@ -155,4 +205,37 @@ spec fn is_after_choosing(before: Scheduler, after: Scheduler, now: Duration) ->
     tickets: after.tickets,
     burst: after.burst,
   })
+}
+
+// Whether only the clock, the outstanding poll, the rest and the polled slave differ.
+spec fn is_after_recording(
+  before: Scheduler,
+  after: Scheduler,
+  polled: Int,
+  now: Duration,
+) -> Bool {
+  after.latest == now
+    and differs_only_in(before.slaves, after.slaves, polled)
+    and identical(after, Scheduler {
+      ..before,
+      latest: after.latest,
+      outstanding: after.outstanding,
+      is_requested_again: after.is_requested_again,
+      rest_ends: after.rest_ends,
+      slaves: after.slaves,
+    })
+}
+
+// Whether just this slave may have changed, and it has kept its settings.
+spec fn differs_only_in(before: [Slave], after: [Slave], changed: Int) -> Bool {
+  after.size == before.size and every index, slave in after {
+    spec was = before[index]
+    if index == changed {
+      slave.config == was.config
+        and slave.probing == was.probing
+        and slave.is_urgent == was.is_urgent
+    } else {
+      identical(slave, was)
+    }
+  }
 }
