@@ -118,7 +118,7 @@ pub unique type Scheduler {
   claim if @tickets.size < 1 << 64 {
     @next_ticket == @tickets.size and every ticket in @tickets { ticket < @next_ticket }
   }
-  // **One clock.** No other call can make a later one's time count as having gone back.
+  // **Requests.** No other call can make a later one's time count as having gone back.
   claim every method except [next_poll, record] { @latest == old @latest }
 
 // Sets up all of the tables, with no urgent slave and no rests. Every slave starts live, and is due
@@ -311,14 +311,14 @@ export fn Scheduler.record(edit self, report: Report, now: GivenTime) -> Health?
 // Asks for a fresh reading of a live slave, which becomes due at `now` unless it was due earlier.
 // If its own poll is outstanding, it's due again when that's reported.
 export fn Scheduler.request_reading(edit self, slave: Int, now: GivenTime) fails RequestRefusal {
+  spec before = (old @slaves)[slave]
+  spec is_being_polled = old @outstanding is some(poll) and poll.slave == slave
+
   // **No heap.**
   claim never allocates
   claim never frees
 
-  spec before = (old @slaves)[slave]
-  spec is_being_polled = old @outstanding is some(poll) and poll.slave == slave
-
-  // Beside the gateway's mistakes, it refuses just the dead slaves.
+  // **Requests.** Beside the gateway's mistakes, it refuses just the dead slaves.
   claim if not (0 <= slave < (old @slaves).size) {
     fails :no_such_slave
   } else if now < old @latest {
@@ -329,42 +329,21 @@ export fn Scheduler.request_reading(edit self, slave: Int, now: GivenTime) fails
     succeeds
   }
 
-  claim if fails { identical(self, old self) }
-
-  // **No empty yes.** From the request's time on, the slave only has to wait its turn, however long
-  // the rests that are earned meanwhile.
+  // From the request's time on, the slave only has to wait its turn, however long the rests that
+  // are earned meanwhile.
+  claim if succeeds { @slaves[slave].due == min(before.due, now) }
   claim if succeeds {
     every rest_ends: Time { @slaves[slave].ready_at(rest_ends) <= now }
   }
 
-  // Nothing changes but when that slave is due, and whether it's wanted again.
   claim if succeeds {
-    identical(self, Scheduler {
-      ..old self,
-      slaves: @slaves,
-      is_requested_again: old @is_requested_again or is_being_polled,
-    })
+    @is_requested_again == (old @is_requested_again or is_being_polled)
   }
 
-  claim @slaves.size == (old @slaves).size
-  claim every index, other in @slaves { index == slave or identical(other, (old @slaves)[index]) }
-  claim if succeeds {
-    spec after = @slaves[slave]
-    after.due == min(before.due, now)
-      and after.config == before.config
-      and after.probing == before.probing
-      and after.is_urgent == before.is_urgent
-      and after.last_ended == before.last_ended
-      and identical(after.monitor, before.monitor)
-  }
+  claim keeps_places_in_line(old @slaves, @slaves, now)
 
-  // **Fair requests.** No slave is put off, and none that was already waiting loses its place.
-  claim every index, after in @slaves { after.due <= (old @slaves)[index].due }
-  claim every waiting in old @slaves {
-    every index, after in @slaves {
-      if waiting.due < now and waiting.due < (old @slaves)[index].due { waiting.due < after.due }
-    }
-  }
+  // Nothing else changes.
+  claim if fails { identical(self, old self) } else { is_after_requesting(old self, self, slave) }
 
   edit wanted = @slaves.get(slave) else fail :no_such_slave
   if now < @latest { fail :time_went_back }

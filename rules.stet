@@ -169,6 +169,17 @@ spec fn is_due_first(slaves: [Slave], first: Int) -> Bool {
   }
 }
 
+// ## Requests
+
+// Whether no slave has been put off, and none that was waiting before `now` has lost its place.
+spec fn keeps_places_in_line(before: [Slave], after: [Slave], now: Duration) -> Bool {
+  after.size == before.size and every index, slave in after {
+    slave.due <= before[index].due and every waiting in before {
+      if waiting.due < now and waiting.due < before[index].due { waiting.due < slave.due }
+    }
+  }
+}
+
 // ## Due times
 
 // Whether a slave is due when it should be, after a poll with this outcome and these times.
@@ -222,6 +233,19 @@ spec fn is_after_recording(
       outstanding: after.outstanding,
       is_requested_again: after.is_requested_again,
       rest_ends: after.rest_ends,
+      slaves: after.slaves,
+    })
+}
+
+// Whether all that differs is when this slave is due, and whether it's wanted again.
+spec fn is_after_requesting(before: Scheduler, after: Scheduler, wanted: Int) -> Bool {
+  was = before.slaves.get(wanted) else return false
+  differs_only_in(before.slaves, after.slaves, wanted)
+    and after.slaves[wanted].last_ended == was.last_ended
+    and identical(after.slaves[wanted].monitor, was.monitor)
+    and identical(after, Scheduler {
+      ..before,
+      is_requested_again: after.is_requested_again,
       slaves: after.slaves,
     })
 }
