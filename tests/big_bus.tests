@@ -3,7 +3,7 @@
 import random
 import ../config { Interval, Percent, Probing, Sharing, SlaveConfig }
 import ../fieldbus { Poll, Scheduler }
-import ../health { Outcome }
+import ../health { Health, Outcome }
 import ./calls { report }
 
 const reply_takes = 8ms
@@ -93,6 +93,24 @@ test "a request for a slave behind the cut is refused, whether its probe is due 
 
 // What README.md promises the urgent slaves of this bus.
 const unread_limit = 340ms
+
+test "after a cut, the 30 slaves behind it die, and their probes take a tenth of the bus" {
+  var gateway = Gateway(:cut_at(1s))
+  gateway.play(2m)
+  for slave in 0..40 {
+    expect gateway.scheduler.health(slave) == if slave < 10 { Health.live } else { Health.dead }
+  }
+
+  probes = gateway.log.count(each => each.poll.is_probe and each.started >= 1m)
+  expect probes * urgent.timeout == 1m / 10
+}
+
+test "urgent slaves are read within the limit when the cut comes after the first round" {
+  var gateway = Gateway(:cut_at(1s))
+  gateway.play(2m)
+  expect gateway.longest_urgent_gap() == 292ms
+  expect gateway.longest_urgent_gap() + reply_takes <= unread_limit
+}
 
 test "urgent slaves are read within the limit when the cut comes at a bad time" {
   (cut_at, other_period, polls) =

@@ -175,28 +175,3 @@ test "a held slave isn't ready, so urgent polls that pass it don't count toward 
   events = play(scheduler, ["-", "+"], until: 400ms, reply_takes: 10ms)
   expect probes(events) == [(0, 150ms), (0, 370ms)]
 }
-
-test "urgent readings stay fresh when 30 of 40 slaves are cut off" {
-  slow = SlaveConfig { period: 1s, timeout: 200ms, retries: 3 }
-  scheduler = Scheduler.with_sharing(
-    List.filled(4, SlaveConfig { ..slow, period: 100ms }) + List.filled(36, slow),
-    Probing { interval: 5s, replies_to_recover: 2 },
-    Sharing { urgent: [0, 1, 2, 3], burst_limit: 4, probe_share: 10 },
-  )
-  scripts: List<Str> = List.filled_by(40, slave => if slave < 10 { "+" } else { "+-" })
-  events = play(scheduler, scripts, until: 2m, reply_takes: 8ms)
-  expect events.count(event => event is :dies(_, _)) == 30
-
-  var read_at = List.filled(4, 0s), longest_gap = 0s
-  for (slave, at) in sent(events).filter(poll => poll.0 < 4) {
-    longest_gap = max(longest_gap, at - read_at[slave])
-    read_at[slave] = at
-  }
-
-  // With this cut, none is late by more than a timeout. proved.stet has the limit for any cut.
-  expect longest_gap <= 100ms + slow.timeout
-  expect read_at.all(at => at > 2m - 300ms)
-
-  // That's a tenth of the second minute.
-  expect probes(events).count(probe => probe.1 >= 1m) * slow.timeout == 6s
-}
