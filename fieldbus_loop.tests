@@ -1,38 +1,14 @@
 import sim
-import ./health { Outcome }
+import ./tests/fake_bus { FakeBus }
 
 const probing = Probing { interval: 1s, replies_to_recover: 2 }
 const meter = SlaveConfig { period: 100ms, timeout: 10ms, retries: 2 }
 const valve = SlaveConfig { period: 250ms, timeout: 20ms, retries: 1 }
 
-// Ends each poll with the script's next outcome, and stops when there are no more. A reply takes 2
-// ms.
-type FakeBus {
-  script: List<Outcome>,
-  start: MonotonicTime,
-  // The slave and the time in milliseconds of each poll.
-  sent: List<(Int, Int)> = [],
-  probed_at: List<MonotonicTime> = [],
-}
-
-fn FakeBus.new(script: [Outcome]) -> FakeBus { FakeBus { script, start: Clock.monotonic() } }
-
-FakeBus is Bus {
-  fn exchange(edit self, poll: Poll) -> Bus.exchange {
-    outcome = @script.get(@sent.size) else return :stop
-    @sent.push((poll.slave, (Clock.monotonic() - @start).ms()))
-    if poll.is_probe { @probed_at.push(Clock.monotonic()) }
-    _ = Timer.sleep(if outcome is :reply { 2ms } else { poll.timeout })
-    :reported(Report { slave: poll.slave, ticket: poll.ticket, outcome })
-  }
-
-  fn health_changed(self, _slave: Size, _health: Health) {}
-}
-
 test "the loop sleeps until each poll is due" with Bus = FakeBus(List.filled(7, :reply)) {
   sim.set_max_delay(0ms)
   run([meter, valve], probing)
-  expect Bus.sent == [(0, 0), (1, 2), (0, 100), (0, 200), (1, 250), (0, 300), (0, 400)]
+  expect Bus.sent() == [(0, 0), (1, 2), (0, 100), (0, 200), (1, 250), (0, 300), (0, 400)]
   expect Timer.sleep.calls.size == 7 + 6  // The fake's replies, and the gaps between polls.
 }
 
@@ -40,7 +16,7 @@ test "the loop retries, probes and says when a slave dies or recovers"
     with Bus = FakeBus([:timeout, :timeout, :reply, :timeout, :reply, :reply, :reply]) {
   sim.set_max_delay(0ms)
   run([meter], probing)
-  expect Bus.sent.map(poll => poll.1) == [0, 10, 1020, 2022, 3032, 4034, 4100]
+  expect Bus.sent().map(poll => poll.1) == [0, 10, 1020, 2022, 3032, 4034, 4100]
   expect Bus.health_changed.calls.map(call => (call.args.slave, call.args.health))
     == [(0, :dead), (0, :live)]
 }
@@ -49,14 +25,14 @@ test "a slave that's dead for over an hour gets each probe once, on time"
     with Bus = FakeBus(List.filled(4000, :timeout)) {
   sim.set_max_delay(0ms)
   run([valve], probing)
-  expect Bus.sent == List.filled_by(4000, index => (0, index * 1020))
+  expect Bus.sent() == List.filled_by(4000, index => (0, index * 1020))
 }
 
 test "a bus that's never idle gets a pause of 1 ms after each 100 ms"
     with Bus = FakeBus(List.filled(160, :reply)) {
   sim.set_max_delay(0ms)
   run([SlaveConfig { ..meter, period: 1ms }], probing)
-  expect Bus.sent == List.filled_by(160, index => (0, index * 2 + index / 50))
+  expect Bus.sent() == List.filled_by(160, index => (0, index * 2 + index / 50))
 }
 
 test "each of 256 slaves gets its turn, and dies of its own timeout"
@@ -88,9 +64,8 @@ test "an interrupted sleep ends the loop" with Bus = FakeBus([:reply, :reply]) {
 test "probes stay apart on the wire when calls are delayed or lost"
     with Bus = FakeBus(List.filled(6, :timeout)) {
   simulate(() => run([valve], probing) catch _ {})
-  for index in 1..Bus.sent.size {
-    expect Bus.sent[index].1 - Bus.sent[index - 1].1 >= probing.interval.ms()
-  }
+  starts = Bus.starts()
+  for index in 1..starts.size { expect starts[index] - starts[index - 1] >= probing.interval }
 }
 
 const sharing = Sharing { urgent: [], burst_limit: 2, probe_share: 100 }
@@ -99,13 +74,13 @@ test "the loop sends urgent polls first, up to the burst limit"
     with Bus = FakeBus(List.filled(6, :reply)) {
   sim.set_max_delay(0ms)
   run_with_sharing(List.filled(5, meter), probing, Sharing { ..sharing, urgent: [2, 3, 4] })
-  expect Bus.sent == [(2, 0), (3, 2), (0, 4), (4, 6), (1, 8), (2, 100)]
+  expect Bus.sent() == [(2, 0), (3, 2), (0, 4), (4, 6), (1, 8), (2, 100)]
 }
 
 test "the loop sleeps through each rest at one go" with Bus = FakeBus(List.filled(6, :timeout)) {
   sim.set_max_delay(0ms)
   run_with_sharing([valve, valve], probing, Sharing { ..sharing, probe_share: 1 })
-  expect Bus.sent == [(0, 0), (1, 20), (0, 1020), (1, 3020), (0, 5020), (1, 7020)]
+  expect Bus.sent() == [(0, 0), (1, 20), (0, 1020), (1, 3020), (0, 5020), (1, 7020)]
   expect Timer.sleep.calls.size == 6 + 5  // The fake's timeouts, and the gaps between polls.
 }
 
@@ -114,7 +89,7 @@ test "urgent polls don't go ahead of the pause, and it doesn't restart their cou
   sim.set_max_delay(0ms)
   slaves = List.filled(2, SlaveConfig { ..meter, period: 1ms })
   run_with_sharing(slaves, probing, Sharing { ..sharing, urgent: [1] })
-  expect Bus.sent
+  expect Bus.sent()
     == List.filled_by(160, index => (if index % 3 == 2 { 0 } else { 1 }, index * 2 + index / 50))
 }
 
@@ -126,9 +101,9 @@ test "rests are kept on the wire when calls are delayed or lost"
       probe_share: 1,
     }) catch _ {}
   )
-  probes = Bus.probed_at
+  probes = Bus.log.filter(exchange => exchange.poll.is_probe)
   for index in 1..probes.size {
-    expect probes[index] - probes[index - 1] >= 99 * valve.timeout
+    expect probes[index].started - probes[index - 1].started >= 99 * valve.timeout
   }
 }
 
@@ -152,42 +127,28 @@ test "rests of under 1 ms don't put off the pause, and longer ones do"
   expect sleeps.sorted() == List.filled(rests, rest) + List.filled(pauses, 1ms)
 }
 
-// Its replies take no time, so each sleep is the loop's own.
-type InstantBus { polls: Int, start: MonotonicTime, sent: List<Duration> = [] }
-
-fn InstantBus.new(polls: Int) -> InstantBus { InstantBus { polls, start: Clock.monotonic() } }
-
-InstantBus is Bus {
-  fn exchange(edit self, poll: Poll) -> Bus.exchange {
-    if @sent.size == @polls { return :stop }
-    @sent.push(Clock.monotonic() - @start)
-    :reported(Report { slave: poll.slave, ticket: poll.ticket, outcome: :reply })
-  }
-
-  fn health_changed(self, _slave: Size, _health: Health) {}
-}
-
 test "the loop may wake late, and doesn't make up the periods that it missed"
-    with Bus = InstantBus(4) {
+    with Bus = FakeBus.instant(4) {
   sim.set_max_delay(0ms)
   run([SlaveConfig { ..meter, period: 500us }], probing)
-  expect Bus.sent == [0ms, 1ms, 2ms, 3ms]
+  expect Bus.starts() == [0ms, 1ms, 2ms, 3ms]
 }
 
 // A test's timer rounds each sleep up to a millisecond, so there are 100 polls between pauses.
-test "with a period of 0.5 ms, the loop pauses after each 100 ms" with Bus = InstantBus(250) {
+test "with a period of 0.5 ms, the loop pauses after each 100 ms" with Bus = FakeBus.instant(250) {
   sim.set_max_delay(0ms)
   run([SlaveConfig { ..meter, period: 500us }], probing)
-  expect Bus.sent == List.filled_by(250, index => (index + index / 100) * 1ms)
+  expect Bus.starts() == List.filled_by(250, index => (index + index / 100) * 1ms)
   stretch = List.filled(100, 500us) + [1ms]
   expect Timer.sleep.calls.map(call => call.args.time) == stretch + stretch + List.filled(50, 500us)
 }
 
-test "with a period of 5 ms, or of just 1 ms, the loop never pauses" with Bus = InstantBus(250) {
+test "with a period of 5 ms, or of just 1 ms, the loop never pauses"
+    with Bus = FakeBus.instant(250) {
   sim.set_max_delay(0ms)
   period = each(5ms, 1ms)
   run([SlaveConfig { ..meter, period }], probing)
-  expect Bus.sent == List.filled_by(250, index => index * period)
+  expect Bus.starts() == List.filled_by(250, index => index * period)
   expect Timer.sleep.calls.map(call => call.args.time) == List.filled(250, period)
 }
 
@@ -199,7 +160,7 @@ test "other short sleeps don't put off the pause either, whatever the share"
     probe_share: each(10, 100),
   })
 
-  expect Bus.sent == List.filled_by(100, index => (0, index * 3))
+  expect Bus.sent() == List.filled_by(100, index => (0, index * 3))
 
   // Each wait is 1 µs shorter than the last. The pauses at 101 and 203 take the place of two.
   sleeps = Timer.sleep.calls.map(call => call.args.time).filter(length => length != 2ms)
@@ -239,8 +200,8 @@ test "at a period that suits it, the loop skips no reading on an idle bus" (
 ) {
   var host = LateHost { time: Clock.monotonic(), lateness }
   with Clock, Timer = edit host {
-    var bus = InstantBus(200)
+    var bus = FakeBus.instant(200)
     with Bus = edit bus { run([SlaveConfig { ..meter, period }], probing) }
-    expect bus.sent.map(at => at / period) == List.filled_by(200, index => Int(index))
+    expect bus.starts().map(at => at / period) == List.filled_by(200, index => Int(index))
   }
 }

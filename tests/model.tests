@@ -4,8 +4,9 @@
 import sim
 import ../config { Percent, Probing, Sharing, SlaveConfig }
 import ../health { Health, Outcome }
-import ../fieldbus { Poll, Report, RequestRefusal, Scheduler, Upcoming }
+import ../fieldbus { Report, RequestRefusal, Scheduler, Upcoming }
 import ../fieldbus_loop { Bus, run, run_with_sharing }
+import ./fake_bus { Answer, FakeBus }
 
 // Times are a few milliseconds, so that ties and overloads are common.
 type Small = Int where 1 <= it <= 4
@@ -277,35 +278,21 @@ test "the scheduler agrees with the model when readings are requested" (
   compare(model, turns)
 }
 
-data Answer { length: Small?, outcome: Outcome }
-
-// Gives each of its answers in turn, logs the polls, and then stops.
-type LoggingBus { answers: List<Answer>, start: MonotonicTime, log: List<Logged> = [] }
-
-LoggingBus is Bus {
-  fn exchange(edit self, poll: Poll) -> Bus.exchange {
-    answer = @answers.get(@log.size) else return :stop
-    started = Clock.monotonic() - @start
-    if answer.length is some(length) { _ = Timer.sleep(length * 1ms) }
-    ended = Clock.monotonic() - @start
-    @log.push(Logged { slave: poll.slave, started, ended, outcome: answer.outcome })
-    :reported(Report { slave: poll.slave, ticket: poll.ticket, outcome: answer.outcome })
-  }
-
-  fn health_changed(self, _slave: Size, _health: Health) {}
-}
-
 test "run agrees with the model" (
   first: Device,
   others: [Device?; 3],
   interval: Small,
   to_recover: Small,
   settings: Settings?,
-  answers: [Answer; 40],
+  answers: [(Outcome, Small?); 40],
 ) {
   sim.set_max_delay(0ms)
   var model = Model(first, others, interval, to_recover, settings)
-  var bus = LoggingBus { answers: copy answers[..], start: Clock.monotonic() }
+  var bus = FakeBus.answering(answers.map(((outcome, length)) => Answer {
+    outcome,
+    length: (length else 0) * 1ms,
+  }))
+
   with Bus = edit bus {
     match model.sharing() {
       some(sharing) => run_with_sharing(model.slaves(), model.probing(), sharing)
@@ -316,7 +303,7 @@ test "run agrees with the model" (
   expect bus.log.size == answers.size
 
   var free_at = 0s, woke_at = 0s, changes = List<(Int, Health)>()
-  for poll in bus.log {
+  for exchange in bus.log {
     pause = if free_at - woke_at >= 100ms { 1ms } else { 0s }
 
     // A test's timer rounds a sleep up to a millisecond, and by then it may be another slave's
@@ -333,11 +320,11 @@ test "run agrees with the model" (
     }
 
     (slave, _) = model.next(start)
-    expect poll.slave == slave and poll.started == start
+    expect exchange.poll.slave == slave and exchange.started == start
 
     health_before = model.health(slave)
-    model.add(poll)
-    free_at = poll.ended
+    model.add(Logged { slave, started: start, ended: exchange.ended, outcome: exchange.outcome })
+    free_at = exchange.ended
     if model.health(slave) != health_before { changes.push((slave, model.health(slave))) }
   }
 
