@@ -5,6 +5,8 @@
 
 pub module
 
+part pause
+
 must only panic explicitly
 
 import ./config { Probing, Sharing, SlaveConfig, Time, even_sharing }
@@ -45,13 +47,6 @@ Halt is Shown {
     }
   }
 }
-
-// After this long without a sleep that's at least as long as a pause, `run` pauses.
-const longest_stretch = 100ms
-
-// A sleep of a few microseconds can be over before the thread is given back, and the binding may
-// round any shorter one up to this.
-const pause = 1ms
 
 // Polls the slaves until the bus says to stop, sleeping until each poll is due. After 100 ms
 // without a sleep of 1 ms or more it pauses for 1 ms, so that it can be dropped even if the bus is
@@ -154,30 +149,20 @@ export fn run_with_sharing(slaves: [SlaveConfig], probing: Probing, sharing: Sha
   claim before Scheduler.next_poll(_, now) { is_current(now) }
   claim before Scheduler.record(_, _, now) { is_current(now) }
 
-  // **Fair turns.** When nothing is ready, it sleeps for just the time that's left. Its only other
-  // sleep is a pause of 1 ms, between polls and after 100 ms without a sleep of 1 ms or more.
-  claim before Timer.sleep(length) {
-    (is_time_until_due(length) or (length == 1ms and has_been_awake_for(100ms)))
-      and after Timer.sleep(earlier) returned _ {
-        Scheduler.next_poll called or (length == 1ms and earlier < 1ms)
-      }
-      and after Scheduler.next_poll returned :send(_) { Scheduler.record returned _ }
-  }
-
+  // **Fair turns.** When nothing is ready it sleeps, and it never sleeps during a poll.
   claim before Scheduler.next_poll(_, _) {
     after Scheduler.next_poll returned :wait(_) { Timer.sleep called }
   }
 
-  claim never uses Timer except [Timer.sleep]
-
-  // **Can be stopped.** If the bus blocks, then only a sleep gives the caller its thread back, and
-  // one of under 1 ms may not. So it never goes on choosing polls for 100 ms without a longer one.
-  claim before Timer.sleep(length) { length > 0s }
-  claim before Scheduler.next_poll(_, now) {
-    after Scheduler.next_poll(_, earlier) returned _ {
-      now - earlier < 100ms or any Timer.sleep(length) returned _ { length >= 1ms }
-    }
+  claim before Timer.sleep(_) {
+    after Scheduler.next_poll returned :send(_) { Scheduler.record returned _ }
   }
+
+  // **Can be stopped.** It pauses when it has to, and that's its only sleep beside the scheduler's
+  // waits.
+  claim before Scheduler.next_poll(_, now) { has_slept_lately(now) }
+  claim before Timer.sleep(length) { length > 0s and (is_the_wait(length) or is_a_pause(length)) }
+  claim never uses Timer except [Timer.sleep]
 
   // Once a sleep or a pause is interrupted, no more polls are chosen.
   claim before Scheduler.next_poll(_, _) {
@@ -213,9 +198,10 @@ export fn run_with_sharing(slaves: [SlaveConfig], probing: Probing, sharing: Sha
   }
 
   var scheduler = Scheduler.with_sharing(slaves, probing, sharing)
-  var awake_since: Time? = none
+  var stretch = Stretch {}
   start = Clock.monotonic()
   loop {
+    // For **Death** and **Recovery**: the scheduler has had just the outcomes that the bus gave.
     invariant scheduler.slaves.size == slaves.size
     invariant every index, slave in scheduler.slaves {
       slave.config == slaves[index]
@@ -223,6 +209,7 @@ export fn run_with_sharing(slaves: [SlaveConfig], probing: Probing, sharing: Sha
         and slave.monitor.history == outcomes_of(index, Bus.exchange.calls)
     }
 
+    // For **Slow probes**: the time that it has for the end of a slave's poll was read after it.
     invariant after Bus.exchange(earlier) returned _ {
       earlier.slave < slaves.size
         and any Clock.monotonic returned ended {
@@ -230,40 +217,22 @@ export fn run_with_sharing(slaves: [SlaveConfig], probing: Probing, sharing: Sha
         }
     }
 
+    // For the claims on panics: its time is the clock's, so it only refuses a clock that goes back.
     invariant any Clock.monotonic returned time { time - start == scheduler.latest }
-    invariant after Scheduler.next_poll(_, earlier) returned _ {
-      (awake_since is some(since) and since <= earlier)
-        or any Timer.sleep(length) returned _ { length >= 1ms }
-    }
 
-    invariant if awake_since is some(since) {
-      since <= scheduler.latest
-        and after Timer.sleep(length) returned _ {
-          length < 1ms
-            or (Scheduler.next_poll called
-              and any Clock.monotonic returned woke { woke - start == since })
-        }
-    }
+    // For **Can be stopped**: no pause comes late, and none comes early.
+    invariant stretch.covers_every_choice()
+    invariant stretch.covers_no_long_sleep(start, scheduler.latest)
 
     now = time_since(start)
-    woke_at = awake_since else now
-    if now - woke_at >= longest_stretch {
-      sleep(pause)
-      awake_since = none
+    if stretch.needs_pause(now) {
+      stretch.sleep(pause)
       continue
     }
 
-    awake_since = woke_at
     next = scheduler.next_poll(now) catch _ { give_up_on_clock() }
     match next {
-      :wait(upcoming) => {
-        length = upcoming.due - now
-        sleep(length)
-
-        // A short sleep doesn't put off the pause. It can follow every poll, and on a slow machine
-        // be over each time before the thread is given back.
-        if length >= pause { awake_since = none }
-      }
+      :wait(upcoming) => stretch.sleep(upcoming.due - now)
       :send(poll) => {
         report = exchange(poll) else return
         change = scheduler.record(report, time_since(start)) catch _ { give_up_on_clock() }
@@ -299,20 +268,11 @@ spec fn is_current(now: Duration) -> Bool {
     and after Timer.sleep returned _ { Clock.monotonic called }
 }
 
-// Whether the scheduler's latest answer was to wait for this long.
-spec fn is_time_until_due(length: Duration) -> Bool {
-  last Scheduler.next_poll(_, now) returned :wait(upcoming) and length == upcoming.due - now
-}
-
-// Whether the clock has been seen to advance by `length` since the start, and since each sleep of
-// 1 ms or more.
-spec fn has_been_awake_for(length: Duration) -> Bool {
-  Clock.monotonic.calls.first()?.result is some(start)
-    and last Clock.monotonic returned latest
-    and latest - start >= length
-    and after Timer.sleep(slept) returned _ {
-      slept < 1ms or any Clock.monotonic returned woke { latest - woke >= length }
-    }
+// Whether the scheduler's latest answer was to wait for this long, and it hasn't slept since.
+spec fn is_the_wait(length: Duration) -> Bool {
+  last Scheduler.next_poll(_, now) returned :wait(upcoming)
+    and length == upcoming.due - now
+    and after Timer.sleep returned _ { Scheduler.next_poll called }
 }
 
 // Whether the clock has been seen to go back, or to run for 18,000 years.
@@ -321,10 +281,6 @@ spec fn has_clock_failed() -> Bool {
     and any Clock.monotonic returned earlier {
       latest < earlier or latest - earlier > (1 << 59) * 1us
     }
-}
-
-fn sleep(length: Duration) fails Halt {
-  if Timer.sleep(length) is not :woke { fail :interrupted }
 }
 
 // Returns none if the bus says to stop.
