@@ -13,7 +13,7 @@ type Small = Int where 1 <= it <= 4
 data Device { period: Small, timeout: Small, retries: Small, is_urgent: Bool }
 type Group = urgent | other
 data Settings { burst_limit: Small, share: Percent }
-data Turn { pause: Small?, length: Small?, outcome: Outcome, is_misreported: Bool, sleeps: Bool }
+data Turn { delay: Small?, length: Small?, outcome: Outcome, is_misreported: Bool, sleeps: Bool }
 data Logged { slave: Int, started: Duration, ended: Duration, outcome: Outcome }
 
 // It may be for a slave that isn't on the bus.
@@ -214,7 +214,7 @@ fn compare(take model: Model, turns: [(Turn, Wishes?)]) {
       model.requests += make_requests(edit scheduler, model, made.before_poll, none, edit now)
     }
 
-    now += (turn.pause else 0) * 1ms
+    now += (turn.delay else 0) * 1ms
     model.accepted = now
     (slave, due) = model.next(now)
     if now < due {
@@ -278,6 +278,30 @@ test "the scheduler agrees with the model when readings are requested" (
   compare(model, turns)
 }
 
+// What `run` does between polls.
+type Loop {
+  // When it started, or last woke from a sleep of 1 ms or more.
+  woke_at: Duration = 0s,
+}
+
+// When it sends its next poll, if the bus is free from `free_at`.
+fn Loop.next_start(edit self, model: Model, free_at: Duration) -> Duration {
+  var now = free_at
+  loop {
+    if now - @woke_at >= 100ms { now = @sleep(now, 1ms) }
+    (_, ready_at) = model.next(now)
+    if ready_at == now { return now }
+    now = @sleep(now, ready_at - now)
+  }
+}
+
+// Returns when it wakes. A test's timer rounds each sleep up to a millisecond.
+fn Loop.sleep(edit self, now: Duration, length: Duration) -> Duration {
+  wakes = now + length.round_up(1ms)
+  if length >= 1ms { @woke_at = wakes }
+  wakes
+}
+
 test "run agrees with the model" (
   first: Device,
   others: [Device?; 3],
@@ -302,23 +326,9 @@ test "run agrees with the model" (
 
   expect bus.log.size == answers.size
 
-  var free_at = 0s, woke_at = 0s, changes = List<(Int, Health)>()
+  var model_loop = Loop {}, free_at = 0s, changes = List<(Int, Health)>()
   for exchange in bus.log {
-    pause = if free_at - woke_at >= 100ms { 1ms } else { 0s }
-
-    // A test's timer rounds a sleep up to a millisecond, and by then it may be another slave's
-    // turn.
-    (_, ready_at) = model.next(free_at + pause)
-    var start = ready_at.round_up(1ms)
-    is_short_sleep = 0s < ready_at - (free_at + pause) < 1ms
-    if pause > 0s { woke_at = free_at + pause }
-    if is_short_sleep and start - woke_at >= 100ms {
-      start += 1ms
-      woke_at = start
-    } else if start > free_at and not is_short_sleep {
-      woke_at = start
-    }
-
+    start = model_loop.next_start(model, free_at)
     (slave, _) = model.next(start)
     expect exchange.poll.slave == slave and exchange.started == start
 
