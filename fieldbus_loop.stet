@@ -2,10 +2,12 @@
 //
 // This is built as a crate of its own, so fieldbus.stet mustn't import it. In a crate that has an
 // async function, the Rust binding may allocate on any call, even one that's proved not to.
+//
+// loop_rules.stet spells out the claims here, apart from those on the pause, which pause.stet has.
 
 pub module
 
-part pause
+part loop_rules, pause
 
 must only panic explicitly
 
@@ -81,42 +83,23 @@ export fn run_with_sharing(slaves: [SlaveConfig], probing: Probing, sharing: Sha
   require slaves.size > 0, "a bus needs at least one slave"
   require sharing.urgent.all(slave => slave < slaves.size), "an urgent slave isn't on the bus"
 
-  // **One at a time.** No poll is sent until every earlier one has had its own report.
-  claim before Bus.exchange(_) {
-    every Bus.exchange(earlier) returned answer {
-      answer is :reported(report)
-        and report.slave == earlier.slave
-        and report.ticket == earlier.ticket
-    }
-  }
-
-  // That only looks at polls that have ended, so another task mustn't be able to have one open.
+  // **One at a time.** The first claim only sees polls that have ended, so the second rules out a
+  // task that has one open.
+  claim before Bus.exchange(_) { is_every_poll_reported() }
   claim never uses tasks
 
-  // **Death** and **recovery**, by what the bus has reported and what the caller asked for.
+  // **Death** and **Recovery.** The bus is told of each, once, before the next poll is chosen.
+  claim before Bus.exchange(poll) { suits_reported_health(poll, slaves, probing) }
+  claim before Bus.health_changed(slave, health) { is_news(slave, health, slaves, probing) }
+  claim before Scheduler.next_poll(_, _) { is_every_change_told() }
+
+  // **Slow probes.**
   claim before Bus.exchange(poll) {
-    poll.slave < slaves.size
-      and poll.timeout == slaves[poll.slave].timeout
-      and poll.is_probe == (reported_health(poll.slave, slaves[poll.slave], probing) is :dead)
+    if poll.is_probe { has_gone_unpolled(poll.slave, probing) }
   }
 
-  claim before Bus.health_changed(slave, health) {
-    slave < slaves.size and health == reported_health(slave, slaves[slave], probing)
-  }
-
-  // **Slow probes.** Since each of the slave's earlier polls ended, the clock has been seen to
-  // advance by the probe interval.
-  claim before Bus.exchange(poll) {
-    if poll.is_probe {
-      last Clock.monotonic returned latest
-        and after Bus.exchange(earlier) returned _ {
-          earlier.slave != poll.slave
-            or any Clock.monotonic returned ended { latest - ended >= probing.interval }
-        }
-    }
-  }
-
-  // There's one scheduler, and it has the caller's settings.
+  // **Rests** and **Fair turns** are up to one scheduler, which has the caller's settings. It gets
+  // the clock's times, each report once and no requests, and the loop does just as it answers.
   claim before Scheduler.with_sharing(its_slaves, its_probing, its_sharing) {
     Scheduler.with_sharing never called
       and its_slaves == slaves
@@ -124,62 +107,17 @@ export fn run_with_sharing(slaves: [SlaveConfig], probing: Probing, sharing: Sha
       and its_sharing == sharing
   }
 
-  // It requests no readings, so a slave is only due by its settings and the reports.
   claim never uses Scheduler.request_reading
-
-  // The bus gets each poll that the scheduler chose, once.
-  claim before Bus.exchange(poll) {
-    last Scheduler.next_poll returned :send(chosen)
-      and chosen == poll
-      and after Bus.exchange returned _ { Scheduler.next_poll called }
-  }
-
-  // The scheduler gets each of the bus's reports, once, before it chooses again.
-  claim before Scheduler.record(_, report, _) {
-    last Bus.exchange returned :reported(given)
-      and given == report
-      and after Scheduler.record returned _ { Bus.exchange called }
-  }
-
-  claim before Scheduler.next_poll(_, _) {
-    after Scheduler.next_poll returned :send(_) { Scheduler.record returned _ }
-  }
-
-  // The scheduler gets the clock's times, read after the latest sleep or call of the bus.
-  claim before Scheduler.next_poll(_, now) { is_current(now) }
-  claim before Scheduler.record(_, _, now) { is_current(now) }
-
-  // **Fair turns.** When nothing is ready it sleeps, and it never sleeps during a poll.
-  claim before Scheduler.next_poll(_, _) {
-    after Scheduler.next_poll returned :wait(_) { Timer.sleep called }
-  }
-
-  claim before Timer.sleep(_) {
-    after Scheduler.next_poll returned :send(_) { Scheduler.record returned _ }
-  }
+  claim before Scheduler.next_poll(_, now) { is_current(now) and is_every_answer_followed() }
+  claim before Bus.exchange(poll) { is_chosen_and_unsent(poll) }
+  claim before Scheduler.record(_, report, now) { is_current(now) and is_unrecorded(report) }
+  claim before Timer.sleep(_) { is_between_polls() }
 
   // **Can be stopped.** It pauses when it has to, and that's its only sleep beside the scheduler's
   // waits.
   claim before Scheduler.next_poll(_, now) { has_slept_lately(now) }
   claim before Timer.sleep(length) { length > 0s and (is_the_wait(length) or is_a_pause(length)) }
   claim never uses Timer except [Timer.sleep]
-
-  // Once a sleep or a pause is interrupted, no more polls are chosen.
-  claim before Scheduler.next_poll(_, _) {
-    every Timer.sleep returned answer { answer is :woke }
-  }
-
-  // The bus is told of each death and recovery, once, before the next poll is chosen.
-  claim before Bus.health_changed(slave, health) {
-    last Scheduler.record(_, report, _) returned change
-      and change == health
-      and slave == report.slave
-      and after Bus.health_changed returned _ { Scheduler.record called }
-  }
-
-  claim before Scheduler.next_poll(_, _) {
-    after Scheduler.record returned some(_) { Bus.health_changed called }
-  }
 
   // A refusal is a panic here, and only a clock that goes back can cause one.
   claim every Scheduler.next_poll failed refusal { refusal is :time_went_back }
@@ -190,6 +128,7 @@ export fn run_with_sharing(slaves: [SlaveConfig], probing: Probing, sharing: Sha
   claim before give_up_on_clock() { has_clock_failed() }
 
   // Short of a panic, it only ends when it's told to stop, gets a bad answer or is interrupted.
+  // Once a sleep is interrupted, no more polls are chosen.
   claim if succeeds { last Bus.exchange returned :stop }
   claim if fails :bad_report(poll) { last Bus.exchange(poll) returned :malformed }
   claim if fails :interrupted {
@@ -197,11 +136,16 @@ export fn run_with_sharing(slaves: [SlaveConfig], probing: Probing, sharing: Sha
       or (last Timer.sleep returned answer and answer is not :woke)
   }
 
+  claim before Scheduler.next_poll(_, _) {
+    every Timer.sleep returned answer { answer is :woke }
+  }
+
   var scheduler = Scheduler.with_sharing(slaves, probing, sharing)
   var stretch = Stretch {}
   start = Clock.monotonic()
   loop {
     // For **Death** and **Recovery**: the scheduler has had just the outcomes that the bus gave.
+    // In a spec function, this would make the proof much slower.
     invariant scheduler.slaves.size == slaves.size
     invariant every index, slave in scheduler.slaves {
       slave.config == slaves[index]
@@ -209,13 +153,8 @@ export fn run_with_sharing(slaves: [SlaveConfig], probing: Probing, sharing: Sha
         and slave.monitor.history == outcomes_of(index, Bus.exchange.calls)
     }
 
-    // For **Slow probes**: the time that it has for the end of a slave's poll was read after it.
-    invariant after Bus.exchange(earlier) returned _ {
-      earlier.slave < slaves.size
-        and any Clock.monotonic returned ended {
-          ended - start == scheduler.slaves[earlier.slave].last_ended
-        }
-    }
+    // For **Slow probes**: its time for the end of a slave's poll was read after that poll.
+    invariant has_every_end(scheduler, start)
 
     // For the claims on panics: its time is the clock's, so it only refuses a clock that goes back.
     invariant any Clock.monotonic returned time { time - start == scheduler.latest }
@@ -240,47 +179,6 @@ export fn run_with_sharing(slaves: [SlaveConfig], probing: Probing, sharing: Sha
       }
     }
   }
-}
-
-// A slave's health, going only by the bus's answers so far.
-spec fn reported_health(slave: Int, config: SlaveConfig, probing: Probing) -> Health {
-  health_after(outcomes_of(slave, Bus.exchange.calls), config.retries, probing.replies_to_recover)
-}
-
-// How each of a slave's polls ended, in order.
-spec fn outcomes_of(slave: Int, exchanges: [CallOf<Bus.exchange>]) -> [Outcome] {
-  latest = exchanges.last() else return []
-  earlier = outcomes_of(slave, exchanges[..exchanges.size - 1])
-  if latest.args.poll.slave == slave and latest.result is some(:reported(report)) {
-    earlier + [report.outcome]
-  } else {
-    earlier
-  }
-}
-
-// Whether `now` is the time from the clock's first answer to its latest, with no wait since then.
-spec fn is_current(now: Duration) -> Bool {
-  Clock.monotonic.calls.first()?.result is some(start)
-    and last Clock.monotonic returned latest
-    and now == latest - start
-    and after Bus.exchange returned _ { Clock.monotonic called }
-    and after Bus.health_changed returned _ { Clock.monotonic called }
-    and after Timer.sleep returned _ { Clock.monotonic called }
-}
-
-// Whether the scheduler's latest answer was to wait for this long, and it hasn't slept since.
-spec fn is_the_wait(length: Duration) -> Bool {
-  last Scheduler.next_poll(_, now) returned :wait(upcoming)
-    and length == upcoming.due - now
-    and after Timer.sleep returned _ { Scheduler.next_poll called }
-}
-
-// Whether the clock has been seen to go back, or to run for 18,000 years.
-spec fn has_clock_failed() -> Bool {
-  last Clock.monotonic returned latest
-    and any Clock.monotonic returned earlier {
-      latest < earlier or latest - earlier > (1 << 59) * 1us
-    }
 }
 
 // Returns none if the bus says to stop.
