@@ -47,6 +47,9 @@ pub data Turn {
   length: Time,
 }
 
+// The poll or the wait of one turn.
+data Step { polled: Size?, started: Time, ended: Time }
+
 // A gateway of any bus, which watches one of the urgent slaves.
 pub type Gateway {
   scheduler: Scheduler,
@@ -92,38 +95,29 @@ pub fn Gateway.take_turn(edit self, turn: Turn) -> Duration? {
   claim unread_limit_for(@scheduler, @watched, @slowest) == allowed
 
   spec before = @scheduler
-  started = Time(@now + turn.lateness)
   lateness = Time(@lateness + turn.lateness)
-  (polled, ended) = call_scheduler(edit @scheduler, turn, started, @slowest)
+  step = call_scheduler(edit @scheduler, turn, Time(@now + turn.lateness), @slowest)
 
-  proof stays_on_time(
-    before, @scheduler, polled, started, ended, @watched, @slowest, @read_at, lateness,
-  )
+  proof stays_on_time(before, @scheduler, step, @watched, @slowest, @read_at, lateness)
 
-  unread = @read_at.map(read_at => ended - lateness - read_at)
-  if polled == @watched {
+  unread = @read_at.map(read_at => step.ended - lateness - read_at)
+  if step.polled == @watched {
     is_read = turn.outcome is :reply and @scheduler.health(@watched) == :live
-    (@now, @read_at, @lateness) = (ended, if is_read { started } else { none }, 0s)
+    (@now, @read_at, @lateness) = (step.ended, if is_read { step.started } else { none }, 0s)
   } else {
-    (@now, @lateness) = (ended, lateness)
+    (@now, @lateness) = (step.ended, lateness)
   }
 
   unread
 }
 
-// Returns the slave that was polled, if any, and when that poll or the wait ended.
-fn call_scheduler(
-  edit scheduler: Scheduler,
-  turn: Turn,
-  now: Time,
-  slowest: SlowestPolls,
-) -> (Size?, Time) {
+fn call_scheduler(edit scheduler: Scheduler, turn: Turn, now: Time, slowest: SlowestPolls) -> Step {
   proved require scheduler.outstanding is none and scheduler.latest <= now
 
-  claim succeeds and scheduler.outstanding is none and scheduler.latest <= result.1
-  claim succeeds and is_turn(old scheduler, scheduler, result.0, now, result.1, slowest)
+  claim succeeds and scheduler.outstanding is none and scheduler.latest <= result.ended
+  claim succeeds and result.started == now and is_step(old scheduler, scheduler, result, slowest)
   claim if succeeds
-      and result.0 is some(polled)
+      and result.polled is some(polled)
       and scheduler.slaves[polled].monitor.health is :live {
     turn.outcome is :timeout
       or scheduler.slaves[polled].due <= now + scheduler.slaves[polled].config.period
@@ -131,7 +125,7 @@ fn call_scheduler(
 
   make_requests(edit scheduler, turn.before_poll)
   match scheduler.next_poll(now) {
-    :wait(next) => (none, Time(next.due))
+    :wait(next) => Step { polled: none, started: now, ended: Time(next.due) }
     :send(poll) => {
       at_most = match scheduler.slaves[poll.slave].group() {
         :urgent => slowest.urgent
@@ -142,7 +136,7 @@ fn call_scheduler(
       make_requests(edit scheduler, turn.during_poll)
       report = Report { slave: poll.slave, ticket: poll.ticket, outcome: turn.outcome }
       _ = scheduler.record(report, ended)
-      (poll.slave, ended)
+      Step { polled: poll.slave, started: now, ended }
     }
   }
 }

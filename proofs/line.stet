@@ -38,65 +38,82 @@ spec fn is_on_time(
     and (now - read_at).micros() + needed <= unread_limit_for(scheduler, watched, slowest)
 }
 
+// ## What the scheduler does
+
+// Whether the scheduler could have gone from `before` to `after` by this step, with any requests
+// before it or during it.
+spec fn is_step(before: Scheduler, after: Scheduler, step: Step, slowest: SlowestPolls) -> Bool {
+  before.latest <= step.started
+    and has_same_settings(before, after)
+    and every index, slave in after.slaves {
+      index == step.polled or is_only_requested(before.slaves[index], slave, before.latest)
+    }
+    and match step.polled {
+      none => is_wait(before, after, step)
+      some(index) => is_poll(before, after, step, index) and match before.slaves[index].group() {
+        :urgent => is_urgent_poll(before, after, index) and step.length() <= slowest.urgent
+        :other => is_other_poll(before, after, step.started) and step.length() <= slowest.other
+      }
+    }
+}
+
+spec fn Step.length(self) -> Duration { @ended - @started }
+
+// A wait leaves the burst alone, and ends by the time that any live urgent slave is due.
+spec fn is_wait(before: Scheduler, after: Scheduler, step: Step) -> Bool {
+  after.latest == step.started and after.burst == before.burst and every slave in before.slaves {
+    if slave.group() is :urgent { step.started < step.ended <= slave.due }
+  }
+}
+
+// A poll moves the clock to its end, and leaves its slave due no earlier than its start.
+spec fn is_poll(before: Scheduler, after: Scheduler, step: Step, polled: Size) -> Bool {
+  polled < before.slaves.size
+    and after.slaves.size == before.slaves.size
+    and step.started <= step.ended
+    and after.latest == step.ended
+    and after.slaves[polled].due >= step.started
+}
+
+// An urgent poll adds at most 1 to the burst, and passes no live urgent slave that was waiting.
+spec fn is_urgent_poll(before: Scheduler, after: Scheduler, polled: Size) -> Bool {
+  chosen = before.slaves.get(polled) else return false
+  after.burst <= before.burst + 1 and every slave in before.slaves {
+    if slave.group() is :urgent and slave.due < before.latest { chosen.due <= slave.due }
+  }
+}
+
+// Any other poll ends the burst. It takes a full one to pass a live urgent slave that's due.
+spec fn is_other_poll(before: Scheduler, after: Scheduler, started: Time) -> Bool {
+  after.burst == 0 and every slave in before.slaves {
+    if slave.group() is :urgent and slave.due <= started { before.burst == before.burst_limit }
+  }
+}
+
+// Whether nothing but requests has happened.
 spec fn is_after_requests(before: Scheduler, after: Scheduler) -> Bool {
   after.outstanding == before.outstanding
     and after.latest == before.latest
     and after.burst == before.burst
-    and is_only_polled(before, after, none)
+    and has_same_settings(before, after)
+    and every index, slave in after.slaves {
+      is_only_requested(before.slaves[index], slave, before.latest)
+    }
 }
 
-// Whether the settings are the same, and only requests have changed the slaves that weren't polled.
-spec fn is_only_polled(before: Scheduler, after: Scheduler, polled: Size?) -> Bool {
+spec fn has_same_settings(before: Scheduler, after: Scheduler) -> Bool {
   after.burst_limit == before.burst_limit
     and after.slaves.size == before.slaves.size
     and every index, slave in after.slaves {
-      spec was = before.slaves[index]
-      slave.config == was.config
-        and slave.is_urgent == was.is_urgent
-        and if index != polled {
-          slave.monitor.health == was.monitor.health
-            and min(was.due, before.latest) <= slave.due <= was.due
-        }
+      slave.config == before.slaves[index].config
+        and slave.is_urgent == before.slaves[index].is_urgent
     }
 }
 
-// What the proof needs to know of one poll or wait.
-spec fn is_turn(
-  before: Scheduler,
-  after: Scheduler,
-  polled: Size?,
-  started: Time,
-  ended: Time,
-  slowest: SlowestPolls,
-) -> Bool {
-  is_only_polled(before, after, polled) and match polled {
-    none => {
-      after.latest == started and after.burst == before.burst and every slave in before.slaves {
-        if slave.group() is :urgent { started < ended <= slave.due }
-      }
-    }
-    some(index) => {
-      index < before.slaves.size
-        and started <= ended
-        and after.latest == ended
-        and after.slaves[index].due >= started
-        and if before.slaves[index].group() is :urgent {
-          ended - started <= slowest.urgent
-            and after.burst <= before.burst + 1
-            and every slave in before.slaves {
-              if slave.group() is :urgent and slave.due < before.latest {
-                before.slaves[index].due <= slave.due
-              }
-            }
-        } else {
-          ended - started <= slowest.other and after.burst == 0 and every slave in before.slaves {
-            if slave.group() is :urgent and slave.due <= started {
-              before.burst == before.burst_limit
-            }
-          }
-        }
-    }
-  }
+// Requests can only make a slave due sooner, and not before the scheduler's clock.
+spec fn is_only_requested(before: Slave, after: Slave, latest: Time) -> Bool {
+  after.monitor.health == before.monitor.health
+    and min(before.due, latest) <= after.due <= before.due
 }
 
 // A slave that has just been read has time for its next poll.
@@ -119,35 +136,33 @@ proof fn starts_on_time(
 proof fn stays_on_time(
   before: Scheduler,
   after: Scheduler,
-  polled: Size?,
-  started: Time,
-  ended: Time,
+  step: Step,
   watched: Size,
   slowest: SlowestPolls,
   last_read: Time?,
   lateness: Time,
 ) {
-  require is_turn(before, after, polled, started, ended, slowest) and before.latest <= started
+  require is_step(before, after, step, slowest)
   require watched < before.slaves.size
   require if last_read is some(read_at) {
-    is_on_time(before, watched, slowest, read_at, started - lateness)
+    is_on_time(before, watched, slowest, read_at, step.started - lateness)
   }
 
   claim unread_limit_for(after, watched, slowest) == unread_limit_for(before, watched, slowest)
   claim if last_read is some(read_at) {
-    (ended - lateness - read_at).micros() <= unread_limit_for(before, watched, slowest)
-      and if polled != watched {
-        is_on_time(after, watched, slowest, read_at, ended - lateness)
+    (step.ended - lateness - read_at).micros() <= unread_limit_for(before, watched, slowest)
+      and if step.polled != watched {
+        is_on_time(after, watched, slowest, read_at, step.ended - lateness)
       }
   }
 
-  claim if polled == watched and is_due_within_period(after.slaves[watched], started) {
-    is_on_time(after, watched, slowest, started, ended)
+  claim if step.polled == watched and is_due_within_period(after.slaves[watched], step.started) {
+    is_on_time(after, watched, slowest, step.started, step.ended)
   }
 
   same_urgent_count(before.slaves, after.slaves)
-  if polled == watched and is_due_within_period(after.slaves[watched], started) {
-    starts_on_time(after, watched, slowest, started, ended)
+  if step.polled == watched and is_due_within_period(after.slaves[watched], step.started) {
+    starts_on_time(after, watched, slowest, step.started, step.ended)
   }
 
   read_at = last_read else return
@@ -157,12 +172,19 @@ proof fn stays_on_time(
   everyone = urgent_count(before.slaves)
   burst_limit = before.burst_limit
   line_is_bounded(before.slaves, watched, before.latest, due_by)
-  if polled != watched {
+  if step.polled != watched {
     line_is_bounded(after.slaves, watched, after.latest, due_by)
-    if started <= due_by {
+    if step.started <= due_by {
       any_line_fits(line_after, after.burst, everyone, burst_limit, slowest)
     } else {
-      line_shrinks(before.slaves, before.latest, after.slaves, after.latest, due_by, polled else 0)
+      line_shrinks(
+        before.slaves,
+        before.latest,
+        after.slaves,
+        after.latest,
+        due_by,
+        step.polled else 0,
+      )
       poll_makes_progress(line, before.burst, line_after, after.burst, burst_limit, slowest)
     }
   } else {
