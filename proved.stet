@@ -64,7 +64,8 @@ pub type Gateway {
   claim @watched < @scheduler.slaves.size and @scheduler.slaves[@watched].is_urgent
   claim @scheduler.outstanding is none and @scheduler.latest <= @now
   claim if @read_at is some(read_at) {
-    is_on_time(@scheduler, @watched, @slowest, read_at, @now - @lateness)
+    spec watch = Watch { slave: @watched, slowest: @slowest, read_at, lateness: @lateness }
+    watch.is_on_time(@scheduler, @now)
   }
 
 pub fn Gateway.new(
@@ -77,7 +78,7 @@ pub fn Gateway.new(
   require watched < slaves.size and sharing.urgent.has(watched)
 
   scheduler = Scheduler.with_sharing(slaves, probing, sharing)
-  proof starts_on_time(scheduler, watched, slowest, 0s, 0s)
+  proof starts_on_time(scheduler, Watch { slave: watched, slowest, read_at: 0s, lateness: 0s }, 0s)
   Gateway { scheduler, slowest, watched }
 }
 
@@ -98,11 +99,20 @@ pub fn Gateway.take_turn(edit self, turn: Turn) -> Duration? {
   lateness = Time(@lateness + turn.lateness)
   step = call_scheduler(edit @scheduler, turn, Time(@now + turn.lateness), @slowest)
 
-  proof stays_on_time(before, @scheduler, step, @watched, @slowest, @read_at, lateness)
+  proof same_urgent_count(before.slaves, @scheduler.slaves)
+  if @read_at is some(read_at) {
+    spec watch = Watch { slave: @watched, slowest: @slowest, read_at, lateness }
+    proof stays_on_time(before, @scheduler, step, watch)
+  }
 
   unread = @read_at.map(read_at => step.ended - lateness - read_at)
   if step.polled == @watched {
     is_read = turn.outcome is :reply and @scheduler.health(@watched) == :live
+    if is_read {
+      spec watch = Watch { slave: @watched, slowest: @slowest, read_at: step.started, lateness: 0s }
+      proof starts_on_time(@scheduler, watch, step.ended)
+    }
+
     (@now, @read_at, @lateness) = (step.ended, if is_read { step.started } else { none }, 0s)
   } else {
     (@now, @lateness) = (step.ended, lateness)

@@ -1,41 +1,155 @@
-// Why an urgent slave is read in time. It's due within a period of its last reading. Once the clock
-// has passed that time, no slave can join the line ahead of it, and each urgent poll takes one out.
-// The other group gets just one poll for each burst.
+// Why an urgent slave is read in time.
+//
+// The watched slave is due within a period of its last reading. Call the end of that period the
+// *cutoff*. The *line* is the urgent slaves that are due by the cutoff, or could yet be, so it has
+// the watched one. That slave is *on time* while the whole line can be polled within the limit.
+//
+// 1. It's on time just after a reading, since the limit allows for a line of every urgent slave.
+// 2. For the same reason, it's on time after any wait or poll that starts by the cutoff.
+// 3. After the cutoff it's due, so there's no wait, and no slave can join the line. Each urgent
+//    poll takes one out, and the other group gets just one poll for each burst. So it stays on
+//    time.
+// 4. Its own poll is one of the line's, so that ends within the limit.
 
 part of proved
 
-// The longest that it takes to poll a line of urgent slaves, after a burst of this many polls.
+// ## The terms
+
+// The watched slave, when its last reading started, and how late the gateway has been since then.
+data Watch { slave: Size, slowest: SlowestPolls, read_at: Time, lateness: Time }
+
+spec fn Watch.cutoff(self, scheduler: Scheduler) -> Duration {
+  slave = scheduler.slaves.get(@slave) else return @read_at
+  @read_at + slave.config.period
+}
+
+spec fn Watch.is_live_and_due_by_cutoff(self, scheduler: Scheduler) -> Bool {
+  scheduler.slaves.get(@slave) is some(slave)
+    and slave.group() is :urgent
+    and slave.due <= @cutoff(scheduler)
+}
+
+// The microseconds of its limit that are left at `now`.
+spec fn Watch.time_left(self, scheduler: Scheduler, now: Time) -> Int {
+  unread_limit_for(scheduler, @slave, @slowest) - (now - @lateness - @read_at).micros()
+}
+
+// The most microseconds that it could take to poll its line.
+spec fn Watch.time_needed(self, scheduler: Scheduler) -> Int {
+  time_to_poll(@line(scheduler), scheduler.burst, scheduler.burst_limit, @slowest)
+}
+
+spec fn Watch.is_on_time(self, scheduler: Scheduler, now: Time) -> Bool {
+  @is_live_and_due_by_cutoff(scheduler) and @time_needed(scheduler) <= @time_left(scheduler, now)
+}
+
+spec fn Watch.line(self, scheduler: Scheduler) -> Int {
+  line_size(scheduler.slaves, scheduler.latest, @cutoff(scheduler))
+}
+
+spec fn line_size(slaves: [Slave], latest: Time, cutoff: Duration) -> Int {
+  slaves.count(slave => is_in_line(slave, latest, cutoff))
+}
+
+// Until the scheduler's clock has passed the cutoff, any urgent slave could yet be due by it.
+spec fn is_in_line(slave: Slave, latest: Time, cutoff: Duration) -> Bool {
+  slave.is_urgent and (slave.due <= cutoff or latest <= cutoff)
+}
+
+// The most microseconds that it takes to poll a line, after a burst of this many polls.
 spec fn time_to_poll(line: Int, burst: Int, burst_limit: Count, slowest: SlowestPolls) -> Int {
   line * slowest.urgent.micros() + (line - 1 + burst) / burst_limit * slowest.other.micros()
 }
 
-// How many urgent slaves are due by `time`, or could yet be, with the scheduler's clock at
-// `latest`.
-spec fn line_size(slaves: [Slave], latest: Time, time: Duration) -> Int {
-  slaves.count(slave => is_in_line(slave, latest, time))
+// ## The argument
+
+// Point 1. The reading was an urgent poll, or else a probe, which ended the burst. A new gateway
+// counts as having had one at time 0.
+proof fn starts_on_time(scheduler: Scheduler, watch: Watch, now: Time) {
+  require watch.is_live_and_due_by_cutoff(scheduler)
+  require now - watch.read_at <= watch.slowest.urgent
+    or (now - watch.read_at <= watch.slowest.other and scheduler.burst == 0)
+
+  claim watch.is_on_time(scheduler, now)
 }
 
-spec fn is_in_line(slave: Slave, latest: Time, time: Duration) -> Bool {
-  slave.is_urgent and (slave.due <= time or latest <= time)
+// Each step ends within the limit, and leaves the slave on time unless it was the slave's own poll.
+proof fn stays_on_time(before: Scheduler, after: Scheduler, step: Step, watch: Watch) {
+  require is_step(before, after, step, watch.slowest) and watch.is_on_time(before, step.started)
+
+  claim watch.time_left(before, step.ended) >= 0
+  claim if step.polled != watch.slave { watch.is_on_time(after, step.ended) }
+
+  same_urgent_count(before.slaves, after.slaves)
+  if step.polled == watch.slave {
+    // Point 4: it's the slave's own poll.
+    own_poll_fits(before, watch)
+  } else if step.started <= watch.cutoff(before) {
+    // Point 2: it's a wait or another slave's poll, which starts by the cutoff.
+    whole_line_fits(after, watch)
+  } else {
+    // Point 3: it's another slave's poll, after the cutoff.
+    line_moves_up(before, after, step, watch)
+  }
 }
 
-spec fn is_due_within_period(slave: Slave, read_at: Time) -> Bool {
-  slave.group() is :urgent and slave.due <= read_at + slave.config.period
+// Point 2. Beside a period, the limit allows for the line, and for a poll of either group that was
+// under way at the cutoff. If that was of the other group, it ended the burst.
+proof fn whole_line_fits(scheduler: Scheduler, watch: Watch) {
+  require watch.is_live_and_due_by_cutoff(scheduler)
+
+  spec under_way = watch.slowest.urgent.micros()
+    + if scheduler.burst == 0 { watch.slowest.other.micros() } else { 0 }
+
+  claim 0 <= watch.time_needed(scheduler)
+  claim scheduler.slaves[watch.slave].config.period.micros()
+      + under_way
+      + watch.time_needed(scheduler)
+    <= unread_limit_for(scheduler, watch.slave, watch.slowest)
+
+  line_is_bounded(scheduler, watch)
+  any_line_fits(
+    watch.line(scheduler),
+    scheduler.burst,
+    urgent_count(scheduler.slaves),
+    scheduler.burst_limit,
+    watch.slowest,
+  )
 }
 
-// Whether there's still time at `now` to poll the watched slave, and all that may go ahead of it.
-spec fn is_on_time(
-  scheduler: Scheduler,
-  watched: Size,
-  slowest: SlowestPolls,
-  read_at: Time,
-  now: Duration,
-) -> Bool {
-  slave = scheduler.slaves.get(watched) else return false
-  line = line_size(scheduler.slaves, scheduler.latest, read_at + slave.config.period)
-  needed = time_to_poll(line, scheduler.burst, scheduler.burst_limit, slowest)
-  is_due_within_period(slave, read_at)
-    and (now - read_at).micros() + needed <= unread_limit_for(scheduler, watched, slowest)
+// Point 3. The time that the line needs goes down by at least the length of the poll.
+proof fn line_moves_up(before: Scheduler, after: Scheduler, step: Step, watch: Watch) {
+  require is_step(before, after, step, watch.slowest) and step.polled != watch.slave
+  require watch.is_live_and_due_by_cutoff(before) and watch.cutoff(before) < step.started
+
+  claim 0 <= watch.time_needed(after) <= watch.time_needed(before) - step.length().micros()
+
+  line_is_bounded(after, watch)
+  line_shrinks(
+    before.slaves,
+    before.latest,
+    after.slaves,
+    after.latest,
+    watch.cutoff(before),
+    step.polled else 0,
+  )
+  poll_makes_progress(
+    watch.line(before),
+    before.burst,
+    watch.line(after),
+    after.burst,
+    before.burst_limit,
+    watch.slowest,
+  )
+}
+
+// Point 4. The line has the watched slave, so it needs time for at least one urgent poll.
+proof fn own_poll_fits(scheduler: Scheduler, watch: Watch) {
+  require watch.is_live_and_due_by_cutoff(scheduler)
+
+  claim watch.time_needed(scheduler) >= watch.slowest.urgent.micros()
+
+  line_is_bounded(scheduler, watch)
 }
 
 // ## What the scheduler does
@@ -116,81 +230,7 @@ spec fn is_only_requested(before: Slave, after: Slave, latest: Time) -> Bool {
     and min(before.due, latest) <= after.due <= before.due
 }
 
-// A slave that has just been read has time for its next poll.
-proof fn starts_on_time(
-  scheduler: Scheduler,
-  watched: Size,
-  slowest: SlowestPolls,
-  read_at: Time,
-  now: Time,
-) {
-  require watched < scheduler.slaves.size
-    and is_due_within_period(scheduler.slaves[watched], read_at)
-  require now - read_at <= slowest.urgent
-    or (now - read_at <= slowest.other and scheduler.burst == 0)
-
-  claim is_on_time(scheduler, watched, slowest, read_at, now)
-}
-
-// Each turn ends within the limit, and leaves time for the watched slave's next poll.
-proof fn stays_on_time(
-  before: Scheduler,
-  after: Scheduler,
-  step: Step,
-  watched: Size,
-  slowest: SlowestPolls,
-  last_read: Time?,
-  lateness: Time,
-) {
-  require is_step(before, after, step, slowest)
-  require watched < before.slaves.size
-  require if last_read is some(read_at) {
-    is_on_time(before, watched, slowest, read_at, step.started - lateness)
-  }
-
-  claim unread_limit_for(after, watched, slowest) == unread_limit_for(before, watched, slowest)
-  claim if last_read is some(read_at) {
-    (step.ended - lateness - read_at).micros() <= unread_limit_for(before, watched, slowest)
-      and if step.polled != watched {
-        is_on_time(after, watched, slowest, read_at, step.ended - lateness)
-      }
-  }
-
-  claim if step.polled == watched and is_due_within_period(after.slaves[watched], step.started) {
-    is_on_time(after, watched, slowest, step.started, step.ended)
-  }
-
-  same_urgent_count(before.slaves, after.slaves)
-  if step.polled == watched and is_due_within_period(after.slaves[watched], step.started) {
-    starts_on_time(after, watched, slowest, step.started, step.ended)
-  }
-
-  read_at = last_read else return
-  due_by = read_at + before.slaves[watched].config.period
-  line = line_size(before.slaves, before.latest, due_by)
-  line_after = line_size(after.slaves, after.latest, due_by)
-  everyone = urgent_count(before.slaves)
-  burst_limit = before.burst_limit
-  line_is_bounded(before.slaves, watched, before.latest, due_by)
-  if step.polled != watched {
-    line_is_bounded(after.slaves, watched, after.latest, due_by)
-    if step.started <= due_by {
-      any_line_fits(line_after, after.burst, everyone, burst_limit, slowest)
-    } else {
-      line_shrinks(
-        before.slaves,
-        before.latest,
-        after.slaves,
-        after.latest,
-        due_by,
-        step.polled else 0,
-      )
-      poll_makes_progress(line, before.burst, line_after, after.burst, burst_limit, slowest)
-    }
-  } else {
-    prove time_to_poll(line, before.burst, burst_limit, slowest) >= slowest.urgent.micros()
-  }
-}
+// ## Counting and arithmetic
 
 // An urgent poll shortens the line, and any other ends a full burst.
 proof fn poll_makes_progress(
@@ -214,27 +254,28 @@ proof fn poll_makes_progress(
   }
 }
 
+// If no slave joins the line, it gets no longer, and it gets shorter if the polled one leaves.
 proof fn line_shrinks(
   before: [Slave],
   was: Time,
   after: [Slave],
   latest: Time,
-  time: Duration,
+  cutoff: Duration,
   polled: Int,
 ) {
   require after.size == before.size and every index, slave in after {
-    if is_in_line(slave, latest, time) { is_in_line(before[index], was, time) }
+    if is_in_line(slave, latest, cutoff) { is_in_line(before[index], was, cutoff) }
   }
 
-  claim line_size(after, latest, time) <= line_size(before, was, time)
+  claim line_size(after, latest, cutoff) <= line_size(before, was, cutoff)
   claim if 0 <= polled < after.size
-      and is_in_line(before[polled], was, time)
-      and not is_in_line(after[polled], latest, time) {
-    line_size(after, latest, time) < line_size(before, was, time)
+      and is_in_line(before[polled], was, cutoff)
+      and not is_in_line(after[polled], latest, cutoff) {
+    line_size(after, latest, cutoff) < line_size(before, was, cutoff)
   }
 
   if after.size > 0 {
-    line_shrinks(before[..after.size - 1], was, after[..after.size - 1], latest, time, polled)
+    line_shrinks(before[..after.size - 1], was, after[..after.size - 1], latest, cutoff, polled)
   }
 }
 
@@ -254,10 +295,11 @@ proof fn any_line_fits(
       + urgent_slaves.ceil_div(burst_limit) * slowest.other.micros()
 }
 
-proof fn line_is_bounded(slaves: [Slave], watched: Size, latest: Time, time: Duration) {
-  require watched < slaves.size and slaves[watched].is_urgent and slaves[watched].due <= time
+// The line has the watched slave, and at most every urgent one.
+proof fn line_is_bounded(scheduler: Scheduler, watch: Watch) {
+  require watch.is_live_and_due_by_cutoff(scheduler)
 
-  claim 1 <= line_size(slaves, latest, time) <= urgent_count(slaves)
+  claim 1 <= watch.line(scheduler) <= urgent_count(scheduler.slaves)
 }
 
 proof fn same_urgent_count(before: [Slave], after: [Slave]) {
