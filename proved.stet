@@ -78,6 +78,8 @@ pub fn Gateway.new(
   require watched < slaves.size and sharing.urgent.has(watched)
 
   scheduler = Scheduler.with_sharing(slaves, probing, sharing)
+
+  // Time 0 counts as a reading, so the argument starts from its point 1.
   proof starts_on_time(scheduler, Watch { slave: watched, slowest, read_at: 0s, lateness: 0s }, 0s)
   Gateway { scheduler, slowest, watched }
 }
@@ -99,7 +101,6 @@ pub fn Gateway.take_turn(edit self, turn: Turn) -> Duration? {
   lateness = Time(@lateness + turn.lateness)
   step = call_scheduler(edit @scheduler, turn, Time(@now + turn.lateness), @slowest)
 
-  proof same_urgent_count(before.slaves, @scheduler.slaves)
   if @read_at is some(read_at) {
     spec watch = Watch { slave: @watched, slowest: @slowest, read_at, lateness }
     proof stays_on_time(before, @scheduler, step, watch)

@@ -63,8 +63,7 @@ spec fn time_to_poll(line: Int, burst: Int, burst_limit: Count, slowest: Slowest
 
 // ## The argument
 
-// Point 1. The reading was an urgent poll, or else a probe, which ended the burst. A new gateway
-// counts as having had one at time 0.
+// Point 1. The reading was an urgent poll, or else a probe, which ended the burst.
 proof fn starts_on_time(scheduler: Scheduler, watch: Watch, now: Time) {
   require watch.is_live_and_due_by_cutoff(scheduler)
   require now - watch.read_at <= watch.slowest.urgent
@@ -108,13 +107,6 @@ proof fn whole_line_fits(scheduler: Scheduler, watch: Watch) {
     <= unread_limit_for(scheduler, watch.slave, watch.slowest)
 
   line_is_bounded(scheduler, watch)
-  any_line_fits(
-    watch.line(scheduler),
-    scheduler.burst,
-    urgent_count(scheduler.slaves),
-    scheduler.burst_limit,
-    watch.slowest,
-  )
 }
 
 // Point 3. The time that the line needs goes down by at least the length of the poll.
@@ -124,7 +116,6 @@ proof fn line_moves_up(before: Scheduler, after: Scheduler, step: Step, watch: W
 
   claim 0 <= watch.time_needed(after) <= watch.time_needed(before) - step.length().micros()
 
-  line_is_bounded(after, watch)
   line_shrinks(
     before.slaves,
     before.latest,
@@ -148,8 +139,6 @@ proof fn own_poll_fits(scheduler: Scheduler, watch: Watch) {
   require watch.is_live_and_due_by_cutoff(scheduler)
 
   claim watch.time_needed(scheduler) >= watch.slowest.urgent.micros()
-
-  line_is_bounded(scheduler, watch)
 }
 
 // ## What the scheduler does
@@ -277,22 +266,6 @@ proof fn line_shrinks(
   if after.size > 0 {
     line_shrinks(before[..after.size - 1], was, after[..after.size - 1], latest, cutoff, polled)
   }
-}
-
-// A whole line fits in the limit, after a poll of either group that was already under way.
-proof fn any_line_fits(
-  line: Int,
-  burst: Int,
-  urgent_slaves: Int,
-  burst_limit: Count,
-  slowest: SlowestPolls,
-) {
-  require 1 <= line <= urgent_slaves and 0 <= burst <= burst_limit
-
-  claim time_to_poll(line, burst, burst_limit, slowest)
-      + (if burst == 0 { slowest.other.micros() } else { 0 })
-    <= urgent_slaves * slowest.urgent.micros()
-      + urgent_slaves.ceil_div(burst_limit) * slowest.other.micros()
 }
 
 // The line has the watched slave, and at most every urgent one.
