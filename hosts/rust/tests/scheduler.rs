@@ -52,64 +52,24 @@ fn report(poll: &Poll, outcome: Outcome) -> Report {
 
 #[test]
 fn a_setting_outside_its_range_is_rejected() {
-    let rejection = |slaves: &[SlaveConfig], probing| {
-        Scheduler::new(slaves, &probing)
-            .err()
-            .map(|error| error.kind)
-    };
-    let invalid = Some(ErrorKind::InvalidArgument);
-    let slave = SLAVES[0];
-    assert_eq!(rejection(&[], PROBING), invalid);
-    assert_eq!(
-        rejection(
-            &[SlaveConfig {
-                retries: 0,
-                ..slave
-            }],
-            PROBING
-        ),
-        invalid
-    );
-    assert_eq!(
-        rejection(
-            &[SlaveConfig {
-                period: Micros(0),
-                ..slave
-            }],
-            PROBING
-        ),
-        invalid
-    );
-    assert_eq!(
-        rejection(
-            &[SlaveConfig {
-                timeout: Micros(-1),
-                ..slave
-            }],
-            PROBING
-        ),
-        invalid
-    );
-    assert_eq!(
-        rejection(
-            &[slave],
-            Probing {
-                interval: Micros(i64::MAX),
-                ..PROBING
-            }
-        ),
-        invalid
-    );
-    assert_eq!(
-        rejection(
-            &[slave],
-            Probing {
-                replies_to_recover: 0,
-                ..PROBING
-            }
-        ),
-        invalid
-    );
+    /// Makes one change to settings that are otherwise good.
+    #[track_caller]
+    fn assert_rejected(spoil: fn(&mut Vec<SlaveConfig>, &mut Probing)) {
+        let (mut slaves, mut probing) = (vec![SLAVES[0]], PROBING);
+        spoil(&mut slaves, &mut probing);
+        let rejection = Scheduler::new(&slaves, &probing).err();
+        assert_eq!(
+            rejection.map(|error| error.kind),
+            Some(ErrorKind::InvalidArgument)
+        );
+    }
+
+    assert_rejected(|slaves, _| slaves.clear());
+    assert_rejected(|slaves, _| slaves[0].retries = 0);
+    assert_rejected(|slaves, _| slaves[0].period = Micros(0));
+    assert_rejected(|slaves, _| slaves[0].timeout = Micros(-1));
+    assert_rejected(|_, probing| probing.interval = Micros(i64::MAX));
+    assert_rejected(|_, probing| probing.replies_to_recover = 0);
 }
 
 #[test]
