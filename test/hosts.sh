@@ -1,5 +1,5 @@
 #!/bin/sh
-# Builds both crates, and runs the Rust tests and the demos.
+# Builds both crates, and runs README.md's examples, the Rust tests and the demos.
 set -eu
 
 stet release --lib rust fieldbus.stet -o dist/fieldbus
@@ -9,6 +9,8 @@ stet release --lib rust fieldbus_loop.stet -o dist/fieldbus_loop
 for call in next_poll record request_reading; do
   grep -q "lending of Scheduler.$call" dist/fieldbus/stet_interface.txt
 done
+
+sh hosts/rust/readme.sh
 
 cd hosts/rust
 cargo test --offline --quiet
